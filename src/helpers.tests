@@ -1,0 +1,36 @@
+// Ways for tests to set a stage.
+import random
+import ./grid { Square }
+import ./props { Body, Face, body_count }
+import ./stage { Stage }
+
+pub fn at(word: Str) -> Square { grid.parse(word) else panic("not a square") }
+
+// Takes a word such as "king@c3" for each body, yours first. "king@box" is a captured puppet. The
+// bodies of each side hop, walk, slide, walk and hop, in that order.
+pub fn stage_of(yours: Str, rivals: Str) -> Stage {
+  var squares: [Square?; body_count] = [none; body_count]
+  var heads = Stage.opening().heads, unused = copy heads[..]
+  for body, word in "{yours} {rivals}".words().list() {
+    (face, some(place)) = word.cut('@') else panic("expected face@place")
+    found = unused.find_where(head => head.face.name == face) else panic("no such head is left")
+    heads[body] = unused.remove(found)
+    squares[body] = if place == "box" { none } else { at(place) }
+  }
+
+  Stage.new(squares, heads)
+}
+
+// Any heads on any bodies on any squares, with about one puppet in six captured.
+pub fn random_stage(seed: Int) -> Stage {
+  var rng = random.new(seed), heads = Stage.opening().heads
+  var free = List.filled_by(grid.square_count, square => square)
+  var squares: [Square?; body_count] = [none; body_count]
+  rng.shuffle(edit heads)
+  rng.shuffle(edit free)
+  for body in 0..body_count {
+    if rng.below(6) > 0 { squares[body] = free[body] }
+  }
+
+  Stage.new(squares, heads)
+}

@@ -1,0 +1,139 @@
+// Where every head and body is, and the rules for moving and capturing.
+import ./grid { Square }
+import ./props { Body, Face, Head, Side, body_count, defeats, gait, owner, troupe_size }
+
+// Each body has a square and a head. A body with no square has been captured, and lies in the other
+// side's prop box beside the head that's listed for it.
+pub type Stage {
+  pub readonly squares: [Square?; body_count],
+  pub readonly heads: [Head; body_count],
+}
+  claim every head: Head { @heads.count(other => other == head) == 1 }
+  claim has_no_shared_square(@squares)
+
+fn has_no_shared_square(squares: [Square?; body_count]) -> Bool {
+  every a in 0..body_count {
+    every b in 0..body_count { a == b or squares[a] is none or squares[a] != squares[b] }
+  }
+}
+
+pub data Step { body: Body, to: Square }
+
+// Why a puppet can't take a step.
+pub type Obstacle = off_stage | out_of_reach | friend(Body) | undefeated(Body)
+
+pub fn Stage.new(squares: [Square?; body_count], heads: [Head; body_count]) -> Stage {
+  require every face in Face.all {
+    every maker in Side.all { heads.count(other => other == Head { face, maker }) == 1 }
+  }
+
+  require has_no_shared_square(squares)
+
+  prove every head: Head { heads.count(other => other == head) == 1 } by {
+    prove Face.all[Int(head.face)] == head.face and Side.all[Int(head.maker)] == head.maker
+  }
+
+  Stage { squares, heads }
+}
+
+// The troupes face each other from the first and last ranks, each puppet opposite its twin.
+pub fn Stage.opening() -> Stage {
+  Stage.new(
+    [0, 1, 2, 3, 4, 20, 21, 22, 23, 24],
+    [
+      Head { face: :wolf, maker: :you },
+      Head { face: :fool, maker: :you },
+      Head { face: :king, maker: :you },
+      Head { face: :granny, maker: :you },
+      Head { face: :devil, maker: :you },
+      Head { face: :wolf, maker: :rival },
+      Head { face: :fool, maker: :rival },
+      Head { face: :king, maker: :rival },
+      Head { face: :granny, maker: :rival },
+      Head { face: :devil, maker: :rival },
+    ],
+  )
+}
+
+pub fn Stage.occupant(self, square: Square) -> Body? {
+  claim every body in 0..body_count { (result == body) == (@squares[body] == square) }
+
+  for body, place in @squares {
+    if place == square { return body }
+  }
+
+  none
+}
+
+// The bodies in a side's prop box, which are the ones that it has captured.
+pub fn Stage.boxed(self, side: Side) -> List<Body> {
+  var bodies = List<Body>()
+  for body, place in @squares {
+    if place is none and owner(body) != side { bodies.push(body) }
+  }
+
+  bodies
+}
+
+// Whether a body could get to a square, whoever stands there. Heads play no part in this.
+pub fn Stage.reaches(self, body: Body, to: Square) -> Bool {
+  from = @squares[body] else return false
+  if not gait(body).connects(from, to) { return false }
+  gait(body) != :slides
+    or not @squares.any(place => place is some(middle) and grid.is_between(middle, from, to))
+}
+
+pub fn Stage.obstacle(self, step: Step) -> Obstacle? {
+  if @squares[step.body] is none { return :off_stage }
+  if not @reaches(step.body, step.to) { return :out_of_reach }
+  target = try @occupant(step.to)
+  if owner(target) == owner(step.body) { return :friend(target) }
+  if not defeats(@heads[step.body].face, @heads[target].face) { return :undefeated(target) }
+  none
+}
+
+// Moves a puppet, and returns the body that it captured, if any.
+pub fn Stage.take_step(edit self, step: Step) -> Body? {
+  require @obstacle(step) is none
+  claim is_fair_step(old self, self, step)
+  claim result == (old self).occupant(step.to)
+
+  captured = @occupant(step.to)
+  if captured is some(body) { @squares[body] = none }
+  @squares[step.body] = step.to
+  captured
+}
+
+// The mover goes where its body can, and nothing else changes unless an enemy stood there. That
+// enemy leaves the stage, and the mover's head defeats the one that it wore.
+pub spec fn is_fair_step(before: Stage, after: Stage, step: Step) -> Bool {
+  before.reaches(step.body, step.to)
+    and after.squares[step.body] == step.to
+    and after.heads == before.heads
+    and every body in 0..body_count {
+      if body == step.body {
+        true
+      } else if before.squares[body] == step.to {
+        after.squares[body] is none
+          and owner(body) != owner(step.body)
+          and defeats(before.heads[step.body].face, before.heads[body].face)
+      } else {
+        after.squares[body] == before.squares[body]
+      }
+    }
+}
+
+// Every step that a side could take if it were its turn.
+pub fn Stage.steps(self, side: Side) -> List<Step> {
+  var steps = List<Step>()
+  for body, place in @squares {
+    from = place else continue
+    if owner(body) != side { continue }
+    for to in gait(body).destinations(from) {
+      step = Step { body, to }
+      if @obstacle(step) is none { steps.push(step) }
+    }
+  }
+
+  steps
+}

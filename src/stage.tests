@@ -1,0 +1,80 @@
+import ./helpers { at, random_stage, stage_of }
+
+// Your sliding king on c1 looks up the file at a wolf, and along the rank at a devil and a friend.
+fn crossroads() -> Stage {
+  stage_of(
+    "wolf@a1 fool@a2 king@c1 granny@box devil@box",
+    "wolf@c3 fool@box king@b3 granny@c5 devil@d1",
+  )
+}
+
+test "nothing can be captured at the start" {
+  stage = Stage.opening()
+  steps = stage.steps(each(Side.all))
+  expect steps.size == 13
+  expect steps.all(step => stage.occupant(step.to) is none)
+}
+
+test "a captured puppet goes to its captor's box" {
+  var stage = crossroads()
+  expect stage.take_step(Step { body: 2, to: at("c3") }) == 5
+  expect stage.occupant(at("c3")) == 2 and stage.occupant(at("c1")) is none
+  expect stage.boxed(:you) == [5, 6] and stage.boxed(:rival) == [3, 4]
+}
+
+test "each obstacle" {
+  stage = crossroads()
+  expect stage.obstacle(Step { body: 3, to: at("e4") }) == :off_stage
+  expect stage.obstacle(Step { body: 2, to: at("c5") }) == :out_of_reach
+  expect stage.obstacle(Step { body: 2, to: at("c1") }) == :out_of_reach
+  expect stage.obstacle(Step { body: 2, to: at("a1") }) == :friend(0)
+  expect stage.obstacle(Step { body: 2, to: at("d1") }) == :undefeated(9)
+  expect stage.obstacle(Step { body: 0, to: at("b3") }) == :undefeated(7)
+}
+
+// The rules as a player would apply them, by tracing each direction with a finger.
+fn traced_steps(stage: Stage, body: Body) -> List<Step> {
+  var steps = List<Step>()
+  from = stage.squares[body] else return steps
+  straight: List<(Int, Int)> = [(0, 1), (1, 0), (0, -1), (-1, 0)]
+  (directions, range) = match body % 5 {
+    0 | 4 => (straight.flat_map(((x, y)) => [(2 * x + y, 2 * y + x), (2 * x - y, 2 * y - x)]), 1)
+    1 | 3 => (straight + [(1, 1), (1, -1), (-1, 1), (-1, -1)], 1)
+    else => (straight, 4)
+  }
+
+  for (right, up) in directions {
+    for distance in 1..=range {
+      x = from % 5 + right * distance
+      y = from / 5 + up * distance
+      if not (0 <= x < 5 and 0 <= y < 5) { break }
+      step = Step { body, to: 5 * y + x }
+      if stage.squares.find(step.to) is some(other) {
+        lead = (Int(stage.heads[other].face) - Int(stage.heads[body].face)).floor_mod(5)
+        if other / 5 != body / 5 and lead is 1 | 2 { steps.push(step) }
+        break
+      }
+
+      steps.push(step)
+    }
+  }
+
+  steps.sorted_by(step => step.to)
+}
+
+test "the steps that are listed and allowed are the ones that a player would trace" {
+  for seed in 0..500 {
+    stage = random_stage(seed)
+    var expected = List<Step>()
+    for body in 0..body_count {
+      traced = traced_steps(stage, body)
+      for to in 0..grid.square_count {
+        expect (stage.obstacle(Step { body, to }) is none) == traced.has(Step { body, to })
+      }
+
+      expected += traced
+    }
+
+    expect stage.steps(:you) + stage.steps(:rival) == expected
+  }
+}
