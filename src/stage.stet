@@ -1,4 +1,4 @@
-// Where every head and body is, and the rules for moving and capturing.
+// Where every head and body is, and the rules for moving, capturing and swapping.
 import ./grid { Square }
 import ./props { Body, Face, Head, Side, body_count, defeats, gait, owner, troupe_size }
 
@@ -136,4 +136,56 @@ pub fn Stage.steps(self, side: Side) -> List<Step> {
   }
 
   steps
+}
+
+// The side that may move a body's head: its owner while it's on stage, and then its captor.
+pub fn Stage.holder(self, body: Body) -> Side {
+  if @squares[body] is none { owner(body).other() } else { owner(body) }
+}
+
+// Exchanges the heads of two bodies, each of which may be on stage or in a box.
+pub data Swap { a: Body, b: Body }
+
+pub fn Stage.may_swap(self, side: Side, swap: Swap) -> Bool {
+  @holder(swap.a) == side and @holder(swap.b) == side
+}
+
+// Makes one side's swaps, in order.
+pub fn Stage.rearrange(edit self, side: Side, swaps: [Swap]) {
+  require swaps.all(swap => @may_swap(side, swap))
+  claim @squares == old @squares
+  claim every body in 0..body_count { @heads[body] == (old @heads)[source(swaps, body)] }
+
+  // No head passes from one side to the other, and the other side's stay where they are.
+  claim every body in 0..body_count {
+    if @holder(body) == side {
+      @holder(source(swaps, body)) == side
+    } else {
+      source(swaps, body) == body
+    }
+  }
+
+  for done, swap in swaps {
+    invariant @squares == old @squares
+    invariant every body in 0..body_count {
+      @heads[body] == (old @heads)[source(swaps[..done], body)]
+    }
+
+    invariant every body in 0..body_count {
+      if @holder(body) == side {
+        @holder(source(swaps[..done], body)) == side
+      } else {
+        source(swaps[..done], body) == body
+      }
+    }
+
+    @heads.swap(swap.a, swap.b)
+  }
+}
+
+// The body whose head ends up on this one after the swaps.
+pub spec fn source(swaps: [Swap], body: Body) -> Body {
+  last = swaps.last() else return body
+  before = if body == last.a { last.b } else if body == last.b { last.a } else { body }
+  source(swaps[..swaps.size - 1], before)
 }

@@ -32,6 +32,28 @@ test "each obstacle" {
   expect stage.obstacle(Step { body: 0, to: at("b3") }) == :undefeated(7)
 }
 
+test "a side holds its own puppets on stage and the ones that it has captured" {
+  stage = crossroads()
+  expect stage.may_swap(:you, Swap { a: 0, b: 2 }) and stage.may_swap(:you, Swap { a: 0, b: 6 })
+  expect not stage.may_swap(:you, Swap { a: 0, b: 5 })  // It's the rival's, and on stage.
+  expect not stage.may_swap(:you, Swap { a: 3, b: 0 })  // It's in the rival's box.
+  expect stage.may_swap(:rival, Swap { a: 3, b: 5 })
+}
+
+test "a head from the box changes whom a puppet can capture, and not how it moves" {
+  var stage = crossroads()
+  stage.rearrange(:you, [Swap { a: 2, b: 6 }])
+  expect stage.heads[2] == Head { face: :fool, maker: :rival } and stage.heads[6].face == :king
+  expect stage.obstacle(Step { body: 2, to: at("d1") }) is none
+  expect stage.obstacle(Step { body: 2, to: at("c3") }) == :undefeated(5)
+}
+
+test "swaps are made in order" {
+  var stage = Stage.opening()
+  stage.rearrange(:you, [Swap { a: 0, b: 1 }, Swap { a: 1, b: 2 }])
+  expect stage.heads[..3].map(head => head.face) == [:fool, :king, :wolf]
+}
+
 // The rules as a player would apply them, by tracing each direction with a finger.
 fn traced_steps(stage: Stage, body: Body) -> List<Step> {
   var steps = List<Step>()
