@@ -1,8 +1,9 @@
-// Ways for tests to set a stage.
+// Ways for tests to set a stage, and to act on it.
 import random
 import ./grid { Square }
+import ./play { Play }
 import ./props { Body, Face, body_count }
-import ./stage { Stage }
+import ./stage { Stage, Step }
 
 pub fn at(word: Str) -> Square { grid.parse(word) else panic("not a square") }
 
@@ -33,4 +34,25 @@ pub fn random_stage(seed: Int) -> Stage {
   }
 
   Stage.new(squares, heads)
+}
+
+// Makes moves such as "a1b3 wait c1c2", for each side in turn.
+pub fn act(edit play: Play, moves: Str) {
+  for word in moves.words() {
+    if word == "wait" {
+      play.make_move(:wait)
+      continue
+    }
+
+    body = play.stage.occupant(at(word[..2])) else panic("nobody stands there")
+    play.make_move(:step(Step { body, to: at(word[2..]) }))
+  }
+}
+
+// Both sides wait, and swap nothing, until this many moves have been made.
+pub fn wait_until(edit play: Play, moves_made: Int) {
+  while play.moves_made < moves_made {
+    if play.phase() is :curtain { play.raise_curtain([], []) }
+    play.make_move(:wait)
+  }
 }

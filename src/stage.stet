@@ -75,6 +75,11 @@ pub fn Stage.boxed(self, side: Side) -> List<Body> {
   bodies
 }
 
+pub fn Stage.captures(self, side: Side) -> Int {
+  enemies = if side == :you { @squares[troupe_size..] } else { @squares[..troupe_size] }
+  enemies.count(place => place is none)
+}
+
 // Whether a body could get to a square, whoever stands there. Heads play no part in this.
 pub fn Stage.reaches(self, body: Body, to: Square) -> Bool {
   from = @squares[body] else return false

@@ -1,0 +1,120 @@
+// The course of a play: turns, scenes, the curtain, applause and the ending.
+import ./grid { Square }
+import ./props { Side, body_count, owner }
+import ./stage { Stage, Step, Swap, is_fair_step, source }
+
+pub const scene_count = 8
+pub const moves_per_scene = 5  // It's odd, so that the sides take turns to lead a scene.
+pub const captures_to_win = 3
+pub const applause_per_capture = 2  // The spotlight earns 1.
+
+const last_move = scene_count * moves_per_scene
+
+pub type Scene = Int where 1 <= it <= scene_count
+
+// It stays on the middle rank, which is as near to one side as to the other.
+pub table spotlight(scene: Scene) -> Square {
+  1 or 2 or 7 or 8 => 12
+  3 or 4           => 11
+  else             => 13
+}
+
+pub type Move = step(Step) | wait
+pub type Ending = rout(Side) | more_applause(Side) | draw
+pub type Phase = turn(Side) | curtain | over(Ending)
+
+pub type Play {
+  pub readonly stage: Stage,
+  pub readonly scene: Scene = 1,
+  pub readonly moves_made: Int = 0,
+  opener: Side,
+  your_spotlights: Size = 0,
+  rival_spotlights: Size = 0,
+}
+  claim (@scene - 1) * moves_per_scene <= @moves_made <= @scene * moves_per_scene
+
+pub fn Play.new(stage: Stage, opener: Side) -> Play { Play { stage, opener } }
+
+// The side that makes the next move, even if the curtain has to rise first.
+pub fn Play.mover(self) -> Side {
+  if @moves_made % 2 == 0 { @opener } else { @opener.other() }
+}
+
+pub fn Play.moves_left_in_scene(self) -> Int { @scene * moves_per_scene - @moves_made }
+
+pub fn Play.applause(self, side: Side) -> Int {
+  spotlights = if side == :you { @your_spotlights } else { @rival_spotlights }
+  spotlights + applause_per_capture * @stage.captures(side)
+}
+
+pub fn Play.phase(self) -> Phase {
+  claim if @moves_made >= 40 { result is :over(_) }
+
+  if @stage.captures(:you) >= captures_to_win { return :over(:rout(:you)) }
+  if @stage.captures(:rival) >= captures_to_win { return :over(:rout(:rival)) }
+  if @moves_left_in_scene() > 0 { return :turn(@mover()) }
+  if @moves_made < last_move { return :curtain }
+  lead = @applause(:you) - @applause(:rival)
+  :over(
+    if lead == 0 {
+      :draw
+    } else {
+      :more_applause(if lead > 0 { :you } else { :rival })
+    }
+  )
+}
+
+pub fn Play.is_legal(self, move: Move) -> Bool {
+  claim if @phase() is :turn(_) and move is :wait { result }
+
+  :turn(side) = @phase() else return false
+  match move {
+    :step(step) => owner(step.body) == side and @stage.obstacle(step) is none
+    :wait => true
+  }
+}
+
+// Every legal move. There's always one while a scene is on, since a side may wait.
+pub fn Play.moves(self) -> List<Move> {
+  :turn(side) = @phase() else return []
+  var moves = @stage.steps(side).map(step => Move.step(step))
+  moves.push(:wait)
+  moves
+}
+
+// The side that has a puppet in this scene's spotlight.
+pub fn Play.side_in_spotlight(self) -> Side? { @stage.occupant(spotlight(@scene)).map(owner) }
+
+pub fn Play.make_move(edit self, move: Move) {
+  require @is_legal(move)
+  claim @moves_made == old @moves_made + 1
+  claim match move {
+    :step(step) => owner(step.body) == (old self).mover() and is_fair_step(old @stage, @stage, step)
+    :wait => @stage == old @stage
+  }
+
+  if move is :step(step) { _ = @stage.take_step(step) }
+  @moves_made += 1
+  if @moves_left_in_scene() == 0 and @side_in_spotlight() is some(side) {
+    if side == :you { @your_spotlights += 1 } else { @rival_spotlights += 1 }
+  }
+}
+
+// Makes both sides' swaps, and begins the next scene.
+pub fn Play.raise_curtain(edit self, yours: [Swap], rivals: [Swap]) {
+  require @phase() is :curtain
+  require yours.all(swap => @stage.may_swap(:you, swap))
+  require rivals.all(swap => @stage.may_swap(:rival, swap))
+  claim @scene == old @scene + 1 and @moves_made == old @moves_made
+  claim @stage.squares == old @stage.squares
+
+  // Each side's heads come from its own stock, by its own swaps alone.
+  claim every body in 0..body_count {
+    from = source(if @stage.holder(body) == :you { yours } else { rivals }, body)
+    @stage.heads[body] == (old @stage.heads)[from] and @stage.holder(from) == @stage.holder(body)
+  }
+
+  @stage.rearrange(:rival, rivals)
+  @stage.rearrange(:you, yours)
+  @scene += 1
+}
