@@ -18,7 +18,11 @@ pub fn parse(word: Str) -> Square? {
   Int(digit - '1') * width + Int(letter - 'a')
 }
 
-pub type Gait = walks | hops | slides
+pub table Gait | noun: Str {
+  walks        | "walker"
+  hops         | "hopper"
+  slides       | "slider"
+}
 
 // Whether one move of this gait leads from one square to the other, on an empty stage.
 pub fn Gait.connects(self, from: Square, to: Square) -> Bool {

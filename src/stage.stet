@@ -143,6 +143,54 @@ pub fn Stage.steps(self, side: Side) -> List<Step> {
   steps
 }
 
+pub data Clash { attacker: Body, target: Body }
+
+// Whether one puppet reaches an enemy, so that only their heads decide if it can capture it.
+pub fn Stage.is_exposed(self, clash: Clash) -> Bool {
+  square = @squares[clash.target] else return false
+  owner(clash.attacker) != owner(clash.target) and @reaches(clash.attacker, square)
+}
+
+// Every enemy that a side's puppets reach, whatever heads they wear.
+pub fn Stage.clashes(self, side: Side) -> List<Clash> {
+  claim every clash: Clash {
+    result.has(clash) == (owner(clash.attacker) == side and @is_exposed(clash))
+  }
+
+  var clashes = List<Clash>()
+  for attacker in 0..body_count {
+    invariant every clash: Clash {
+      clashes.has(clash)
+        == (clash.attacker < attacker and owner(clash.attacker) == side and @is_exposed(clash))
+    }
+
+    if owner(attacker) != side { continue }
+    for target in 0..body_count {
+      invariant every clash: Clash {
+        is_done =
+          clash.attacker < attacker or (clash.attacker == attacker and clash.target < target)
+        clashes.has(clash) == (is_done and owner(clash.attacker) == side and @is_exposed(clash))
+      }
+
+      if @is_exposed(Clash { attacker, target }) { clashes.push(Clash { attacker, target }) }
+    }
+  }
+
+  clashes
+}
+
+// The captures that a side could make if it were its turn.
+pub fn Stage.threats(self, side: Side) -> List<Clash> {
+  claim every clash: Clash {
+    result.has(clash)
+      == (owner(clash.attacker) == side
+        and @squares[clash.target] is some(to)
+        and @obstacle(Step { body: clash.attacker, to }) is none)
+  }
+
+  @clashes(side).filter(clash => defeats(@heads[clash.attacker].face, @heads[clash.target].face))
+}
+
 // The side that may move a body's head: its owner while it's on stage, and then its captor.
 pub fn Stage.holder(self, body: Body) -> Side {
   if @squares[body] is none { owner(body).other() } else { owner(body) }

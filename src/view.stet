@@ -1,9 +1,96 @@
-// Turns the state of the play into lines of text.
-import ./props { Face }
+// Draws the stage as lines of text. Your puppets are in capitals, and the rival's aren't.
+import ./grid { Square }
+import ./play { Play, scene_count, spotlight }
+import ./props { Body, Face, Side, gait }
+import ./stage { Clash, Stage }
+
+const cell_width = 6  // This fits "granny" and "slides".
+
+fn in_case_of(side: Side, word: Str) -> Text {
+  if side == :you { word.upper_ascii() } else { word }
+}
+
+pub fn face_name(stage: Stage, body: Body) -> Text {
+  in_case_of(stage.holder(body), stage.heads[body].face.name)
+}
+
+// Such as "KING c1".
+pub fn puppet_name(stage: Stage, body: Body) -> Text {
+  place = stage.squares[body].map(grid.name) else "in the box"
+  "{face_name(stage, body)} {place}"
+}
+
+pub fn score(play: Play) -> Text {
+  "Applause: you {play.applause(:you)}, rival {play.applause(:rival)}."
+}
+
+// The stage, with a reminder of the rules beside it, and both prop boxes.
+pub fn picture(play: Play) -> List<Text> {
+  var lines = board(play)
+  for at, note in margin(play) { lines[at + 2] = "{lines[at + 2]}  {note}".trim_end() }
+  lines + [prop_box("Rival's box", play.stage, :rival), prop_box("Your box", play.stage, :you)]
+}
+
+fn board(play: Play) -> List<Text> {
+  border = "  +{"{"-".repeat(cell_width + 2)}+".repeat(grid.width)}"
+  var lines: List<Text> = ["      a        b        c        d        e", border]
+  for rank in reverse 0..grid.width {
+    var upper = "{rank + 1} |", lower = "  |"
+    for file in 0..grid.width {
+      square = rank * grid.width + file
+      (head, body) = cell(play.stage, square)
+      edge = if square == spotlight(play.scene) { "*" } else { " " }
+      upper.add("{edge}{head.pad_end(cell_width)}{edge}|")
+      lower.add("{edge}{body.pad_end(cell_width)}{edge}|")
+    }
+
+    lines += [upper, lower, border]
+  }
+
+  lines
+}
+
+fn cell(stage: Stage, square: Square) -> (Text, Text) {
+  body = stage.occupant(square) else return ("", "")
+  (face_name(stage, body), in_case_of(stage.holder(body), gait(body).name))
+}
 
 pub fn circle() -> List<Text> {
   Face.all.map(face => {
     prey = face.prey().map(other => other.name).join(", ")
-    "{face.name.pad_end(6)} beats {prey}"
+    "{face.name.pad_end(cell_width)} beats {prey}"
   })
+}
+
+fn margin(play: Play) -> List<Text> {
+  var notes = circle() + ["", "YOURS are in capitals.", ""]
+  notes.push("* Spotlight: {grid.name(spotlight(play.scene))}")
+  if play.scene < scene_count {
+    notes.push("  Next scene: {grid.name(spotlight(play.scene + 1))}")
+  }
+
+  notes
+}
+
+fn prop_box(title: Str, stage: Stage, side: Side) -> Text {
+  bodies = stage.boxed(side)
+  if bodies.is_empty() { return "{title}: empty" }
+  heads = bodies.map(body => face_name(stage, body)).join(", ")
+  "{title}: heads {heads}; bodies {bodies.map(body => gait(body).noun).join(", ")}"
+}
+
+pub fn threats(stage: Stage) -> List<Text> {
+  [
+    clash_line("You threaten", stage, stage.threats(:you)),
+    clash_line("Rival threatens", stage, stage.threats(:rival)),
+  ]
+}
+
+fn clash_line(title: Str, stage: Stage, clashes: [Clash]) -> Text {
+  if clashes.is_empty() { return "{title}: nothing" }
+  pairs = clashes.map(clash => {
+    "{puppet_name(stage, clash.attacker)} > {puppet_name(stage, clash.target)}"
+  })
+
+  "{title}: {pairs.join(", ")}"
 }

@@ -1,0 +1,40 @@
+import ./helpers { stage_of }
+
+fn crossroads() -> Stage {
+  stage_of(
+    "wolf@a1 fool@a2 king@c1 granny@box devil@box",
+    "wolf@c3 fool@box king@b3 granny@c5 devil@b2",
+  )
+}
+
+test "the picture has every head and body, the spotlight and the circle" {
+  expect picture(Play.new(crossroads(), :you)) == [
+    "      a        b        c        d        e",
+    "  +--------+--------+--------+--------+--------+",
+    "5 |        |        | granny |        |        |  king   beats wolf, granny",
+    "  |        |        | walks  |        |        |  wolf   beats granny, fool",
+    "  +--------+--------+--------+--------+--------+  granny beats fool, devil",
+    "4 |        |        |        |        |        |  fool   beats king, devil",
+    "  |        |        |        |        |        |  devil  beats king, wolf",
+    "  +--------+--------+--------+--------+--------+",
+    "3 |        | king   |*wolf  *|        |        |  YOURS are in capitals.",
+    "  |        | slides |*hops  *|        |        |",
+    "  +--------+--------+--------+--------+--------+  * Spotlight: c3",
+    "2 | FOOL   | devil  |        |        |        |    Next scene: c3",
+    "  | WALKS  | hops   |        |        |        |",
+    "  +--------+--------+--------+--------+--------+",
+    "1 | WOLF   |        | KING   |        |        |",
+    "  | HOPS   |        | SLIDES |        |        |",
+    "  +--------+--------+--------+--------+--------+",
+    "Rival's box: heads granny, devil; bodies walker, hopper",
+    "Your box: heads FOOL; bodies walker",
+  ]
+}
+
+test "threats are listed for both sides" {
+  expect threats(crossroads()) == [
+    "You threaten: FOOL a2 > king b3, FOOL a2 > devil b2, KING c1 > wolf c3",
+    "Rival threatens: wolf c3 > FOOL a2",
+  ]
+  expect threats(Stage.opening()) == ["You threaten: nothing", "Rival threatens: nothing"]
+}
