@@ -1,0 +1,50 @@
+import ./helpers { act, at, stage_of, wait_until }
+import ./stage { Step, Swap }
+
+fn lines_of(before: Play, move: Move) -> List<Text> {
+  var after = copy before
+  after.make_move(move)
+  move_lines(before, move, after)
+}
+
+test "a step, a wait and the curtain" {
+  var play = Play.new(Stage.opening(), :you)
+  expect lines_of(play, :step(Step { body: 2, to: at("c3") })) == ["  1. You:   KING slides c1-c3"]
+  act(edit play, "c1c3")
+  expect lines_of(play, :wait) == ["  2. Rival: wait"]
+  wait_until(edit play, 4)
+  expect lines_of(play, :wait)
+    == ["  5. You:   wait", "     Curtain. You hold the spotlight on c3."]
+}
+
+test "a capture that ends the play" {
+  stage = stage_of(
+    "wolf@box fool@box king@c1 granny@d1 devil@e1",
+    "wolf@a5 fool@b5 devil@c5 granny@d5 king@e5",
+  )
+  expect lines_of(Play.new(stage, :rival), :step(Step { body: 7, to: at("c1") })) == [
+    "  1. Rival: devil slides c5xc1 and captures the KING",
+    "The rival wins: you have lost three puppets. Applause: you 0, rival 6.",
+  ]
+}
+
+test "a draw" {
+  var play = Play.new(Stage.opening(), :you)
+  wait_until(edit play, 39)
+  expect lines_of(play, :wait) == [
+    " 40. Rival: wait",
+    "     Curtain. Nobody holds the spotlight on c3.",
+    "It's a draw. Applause: you 0, rival 0.",
+  ]
+}
+
+test "a new scene shows only the faces that changed" {
+  var play = Play.new(Stage.opening(), :you)
+  wait_until(edit play, 5)
+  play.raise_curtain([Swap { a: 0, b: 2 }], [Swap { a: 5, b: 6 }, Swap { a: 6, b: 5 }])
+  expect scene_lines(Stage.opening(), play) == [
+    "Scene 2",
+    "     Your heads:    a1 WOLF to KING, c1 KING to WOLF",
+    "     Rival's heads: no change",
+  ]
+}
