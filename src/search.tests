@@ -1,0 +1,56 @@
+import ./helpers { act, at, random_stage, stage_of, wait_until }
+import ./stage { Step }
+
+fn choice(play: Play, depth: Int, seed: Int) -> Move {
+  var rng = random.new(seed)
+  best_move(play, depth, edit rng)
+}
+
+fn minimax(play: Play, depth: Int) -> Int {
+  if depth == 0 or play.moves().is_empty() { return estimate(play) }
+  play.moves().map(move => minimax_after(play, move, depth)).max() else panic("there are moves")
+}
+
+fn minimax_after(play: Play, move: Move, depth: Int) -> Int {
+  var next = copy play
+  next.make_move(move)
+  -minimax(next, depth - 1)
+}
+
+test "pruning doesn't change the score, or the worth of the chosen move" {
+  for seed in 0..30 {
+    var play = Play.new(random_stage(seed), Side.all[seed % 2])
+    if play.phase() is :over(_) { continue }
+    wait_until(edit play, seed % 5)
+    expected = minimax(play, 3)
+    expect worth(play, play.mover(), 3) == expected
+    expect worth(play, play.mover().other(), 3) == -expected
+    expect minimax_after(play, choice(play, 3, seed), 3) == expected
+  }
+}
+
+test "it takes the capture that wins" {
+  stage = stage_of(
+    "wolf@box fool@box king@c1 granny@d1 devil@e1",
+    "wolf@a5 fool@b5 devil@c5 granny@d5 king@e5",
+  )
+  expect choice(Play.new(stage, :rival), each(1..=5), 0) == :step(Step { body: 7, to: at("c1") })
+}
+
+test "it gets out of a threat" {
+  stage = stage_of(
+    "wolf@a1 fool@b1 king@a3 granny@d1 devil@e1",
+    "wolf@a5 fool@b5 king@c5 granny@d5 devil@e5",
+  )
+  var play = Play.new(stage, :rival)
+  expect not play.stage.threats(:you).is_empty()
+  play.make_move(choice(play, 2, each(0..5)))
+  expect play.stage.threats(:you).is_empty()
+}
+
+test "it steps into the spotlight before the last curtain" {
+  var play = Play.new(Stage.opening(), :you)
+  wait_until(edit play, 39)
+  play.make_move(choice(play, 1, each(0..5)))
+  expect play.phase() == :over(:more_applause(:rival))
+}
