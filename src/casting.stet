@@ -1,0 +1,78 @@
+// Chooses a side's swaps behind the curtain. Both sides choose at once, as in rock, paper,
+// scissors, so any fixed choice could be exploited. This plays candidates of its own against
+// guesses at the other side's, works out how often to use each, and then draws one.
+import random { Rng }
+import ./play { Play }
+import ./props { Body, Face, Side, body_count }
+import ./search
+import ./stage { Stage, Swap }
+
+// Enough for the mix to settle within a few percent, for the numbers of candidates that are used.
+const rounds = 1000
+
+// Weighs up to `breadth` arrangements for each side, by looking `depth` moves into the next scene.
+pub fn choose_swaps(play: Play, side: Side, breadth: Int, depth: Int, edit rng: Rng) -> List<Swap> {
+  require play.phase() is :curtain, breadth >= 1
+
+  own = candidates(play.stage, side, breadth, edit rng)
+  guesses = candidates(play.stage, side.other(), breadth, edit rng)
+  payoffs = own.map(mine => guesses.map(theirs => {
+    var next = copy play
+    if side == :you { next.raise_curtain(mine, theirs) } else { next.raise_curtain(theirs, mine) }
+    search.worth(next, side, depth)
+  }))
+
+  own[best_responses(payoffs)[rng.below(rounds)]]
+}
+
+// Changing nothing, and random arrangements that each put different faces on stage.
+fn candidates(stage: Stage, side: Side, breadth: Int, edit rng: Rng) -> List<List<Swap>> {
+  var by_faces = Map<List<Face>, List<Swap>>()
+  by_faces[faces_on_stage(stage)] = []
+  for _ in 1..breadth {
+    swaps = random_swaps(stage, side, edit rng)
+    var rehearsal = copy stage
+    rehearsal.rearrange(side, swaps)
+    _ = by_faces.get_or_insert(faces_on_stage(rehearsal), swaps)
+  }
+
+  by_faces.values()
+}
+
+fn faces_on_stage(stage: Stage) -> List<Face> {
+  var faces = List<Face>()
+  for body, place in stage.squares {
+    if place is not none { faces.push(stage.heads[body].face) }
+  }
+
+  faces
+}
+
+// The swaps of a Fisher-Yates shuffle of all the heads that a side holds.
+pub fn random_swaps(stage: Stage, side: Side, edit rng: Rng) -> List<Swap> {
+  var held = List<Body>(), swaps = List<Swap>()
+  for body in 0..body_count {
+    if stage.holder(body) != side { continue }
+    held.push(body)
+    swaps.push(Swap { a: body, b: held[rng.below(held.size)] })
+  }
+
+  swaps
+}
+
+// Solves a zero-sum game by fictitious play: in each round, each player makes the best reply to all
+// that the other has played so far. Returns the row that was played in each round, and a random one
+// of those is close to the best mixed strategy.
+fn best_responses(payoffs: [List<Int>]) -> List<Int> {
+  var row_totals = payoffs.map(row => row.sum()), column_totals = payoffs[0].map(_ => 0)
+  var played = List<Int>()
+  for _ in 0..rounds {
+    row = row_totals.find_max_by(total => total) else panic("there's a row")
+    played.push(row)
+    for column, payoff in payoffs[row] { column_totals[column] += payoff }
+    reply = column_totals.find_min_by(total => total) else panic("there's a column")
+    for at, edit total in row_totals { total += payoffs[at][reply] }
+  }
+
+  played
+}
