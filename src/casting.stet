@@ -12,7 +12,9 @@ const rounds = 1000
 
 // Weighs up to `breadth` arrangements for each side, by looking `depth` moves into the next scene.
 pub fn choose_swaps(play: Play, side: Side, breadth: Int, depth: Int, edit rng: Rng) -> List<Swap> {
-  require play.phase() is :curtain, breadth >= 1
+  require breadth >= 1
+  proved require play.phase() is :curtain
+  claim result.all(swap => play.stage.may_swap(side, swap))
 
   own = candidates(play.stage, side, breadth, edit rng)
   guesses = candidates(play.stage, side.other(), breadth, edit rng)
@@ -27,16 +29,20 @@ pub fn choose_swaps(play: Play, side: Side, breadth: Int, depth: Int, edit rng: 
 
 // Changing nothing, and random arrangements that each put different faces on stage.
 fn candidates(stage: Stage, side: Side, breadth: Int, edit rng: Rng) -> List<List<Swap>> {
-  var by_faces = Map<List<Face>, List<Swap>>()
-  by_faces[faces_on_stage(stage)] = []
+  claim every swaps in result { swaps.all(swap => stage.may_swap(side, swap)) }
+
+  var found: List<List<Swap>> = [[]], seen = Set.of([faces_on_stage(stage)])
   for _ in 1..breadth {
     swaps = random_swaps(stage, side, edit rng)
     var rehearsal = copy stage
     rehearsal.rearrange(side, swaps)
-    _ = by_faces.get_or_insert(faces_on_stage(rehearsal), swaps)
+    faces = faces_on_stage(rehearsal)
+    if seen.has(faces) { continue }
+    seen.add(faces)
+    found.push(swaps)
   }
 
-  by_faces.values()
+  found
 }
 
 fn faces_on_stage(stage: Stage) -> List<Face> {
@@ -50,6 +56,8 @@ fn faces_on_stage(stage: Stage) -> List<Face> {
 
 // The swaps of a Fisher-Yates shuffle of all the heads that a side holds.
 pub fn random_swaps(stage: Stage, side: Side, edit rng: Rng) -> List<Swap> {
+  claim result.all(swap => stage.may_swap(side, swap))
+
   var held = List<Body>(), swaps = List<Swap>()
   for body in 0..body_count {
     if stage.holder(body) != side { continue }

@@ -10,6 +10,7 @@ pub const applause_per_capture = 2  // The spotlight earns 1.
 
 const last_move = scene_count * moves_per_scene
 
+type MoveCount = Int where 0 <= it <= last_move
 pub type Scene = Int where 1 <= it <= scene_count
 
 // It stays on the middle rank, which is as near to one side as to the other.
@@ -26,7 +27,7 @@ pub type Phase = turn(Side) | curtain | over(Ending)
 pub type Play {
   pub readonly stage: Stage,
   pub readonly scene: Scene = 1,
-  pub readonly moves_made: Int = 0,
+  pub readonly moves_made: MoveCount = 0,
   opener: Side,
   your_spotlights: Size = 0,
   rival_spotlights: Size = 0,
@@ -102,9 +103,9 @@ pub fn Play.make_move(edit self, move: Move) {
 
 // Makes both sides' swaps, and begins the next scene.
 pub fn Play.raise_curtain(edit self, yours: [Swap], rivals: [Swap]) {
-  require @phase() is :curtain
-  require yours.all(swap => @stage.may_swap(:you, swap))
-  require rivals.all(swap => @stage.may_swap(:rival, swap))
+  proved require @phase() is :curtain
+  proved require yours.all(swap => @stage.may_swap(:you, swap))
+  proved require rivals.all(swap => @stage.may_swap(:rival, swap))
   claim @scene == old @scene + 1 and @moves_made == old @moves_made
   claim @stage.squares == old @stage.squares
 

@@ -52,6 +52,8 @@ fn search(play: Play, depth: Int, low: Int, high: Int) -> Int {
 
 fn score_move(play: Play, move: Move, depth: Int, low: Int, high: Int) -> Int {
   var next = copy play
+
+  // allow(slow-guard): the check is a pass over ten bodies, and it keeps the search to the rules.
   next.make_move(move)
   -search(next, depth - 1, -high, -low)
 }

@@ -1,0 +1,79 @@
+// The time behind the curtain, when each side's swaps are secret. The rival's are settled as the
+// interval begins, before any of yours exist, and no other module can read them.
+import random { Rng }
+import ./casting
+import ./level { Level }
+import ./play { Play }
+import ./props { body_count }
+import ./stage { Swap }
+
+pub type Interval {
+  pub readonly play: Play,  // This is the play as the curtain fell.
+  rivals: List<Swap>,
+  yours: List<Swap>,
+}
+  claim @play.phase() is :curtain
+  claim @yours.all(swap => @play.stage.may_swap(:you, swap))
+  claim @rivals.all(swap => @play.stage.may_swap(:rival, swap))
+
+  // Nothing that you do behind the curtain makes the rival think again.
+  claim every method { @rivals == old @rivals and @play == old @play }
+
+pub fn Interval.begin(play: Play, level: Level, edit rng: Rng) -> Interval {
+  require play.phase() is :curtain
+  claim result.play == play and result.yours.is_empty()
+
+  rivals = casting.choose_swaps(play, :rival, level.swap_breadth, level.swap_depth, edit rng)
+  Interval { play, rivals, yours: [] }
+}
+
+pub fn Interval.swap(edit self, swap: Swap) {
+  require @play.stage.may_swap(:you, swap)
+  claim @yours == old @yours + [swap]
+
+  @yours.push(swap)
+}
+
+// Takes back all of your swaps.
+pub fn Interval.reset(edit self) { @yours.clear() }
+
+// What you can see of the next scene: your new heads, and the rival's old ones.
+pub fn Interval.preview(self) -> Play {
+  var next = copy @play
+  next.raise_curtain(@yours, [])
+  next
+}
+
+// The next scene as it really begins.
+pub fn Interval.finish(self) -> Play {
+  var next = copy @play
+  next.raise_curtain(@yours, @rivals)
+  next
+}
+
+// The rival's heads come out the same whatever swaps you make.
+pub proof fn rival_ignores_your_swaps(one: Interval, another: Interval) {
+  require one.play == another.play and one.rivals == another.rivals
+
+  claim every body in 0..body_count {
+    if one.play.stage.holder(body) == :rival {
+      one.finish().stage.heads[body] == another.finish().stage.heads[body]
+    }
+  }
+}
+
+// What you're shown is the same whatever swaps the rival has made.
+pub proof fn preview_hides_the_rivals_swaps(one: Interval, another: Interval) {
+  require one.play == another.play and one.yours == another.yours
+
+  claim one.preview() == another.preview()
+}
+
+// You get the heads that you were shown.
+pub proof fn your_heads_are_as_previewed(interval: Interval) {
+  claim every body in 0..body_count {
+    if interval.play.stage.holder(body) == :you {
+      interval.finish().stage.heads[body] == interval.preview().stage.heads[body]
+    }
+  }
+}
