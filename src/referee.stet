@@ -1,0 +1,74 @@
+// Turns what the player asks for into a legal step or swap, or says why it isn't one.
+import ./command { HeadName }
+import ./grid { Square }
+import ./props { Body, Face, body_count, gait, owner }
+import ./stage { Stage, Step, Swap }
+import ./view { face_name, puppet_name }
+
+pub data Refusal { message: Text }
+
+pub fn check_step(stage: Stage, from: Square, to: Square) -> Step {
+  claim if succeeds { stage.squares[result.body] == from and result.to == to }
+
+  // Your legal steps are all accepted, and no others are.
+  claim succeeds
+    == (stage.occupant(from) is some(mover)
+      and owner(mover) == :you
+      and stage.obstacle(Step { body: mover, to }) is none)
+
+  body = your_puppet(stage, from)
+  step = Step { body, to }
+  obstacle = stage.obstacle(step) else return step
+  fail Refusal {
+    message: match obstacle {
+      :off_stage => panic("the puppet was found on a square")
+      :out_of_reach => if gait(body).connects(from, to) {
+        "Your slider's way to {grid.name(to)} is blocked."
+      } else {
+        "Your {gait(body).noun} on {grid.name(from)} can't reach {grid.name(to)}."
+      }
+      :friend(_) => "Your own puppet is on {grid.name(to)}."
+      :undefeated(target) => "{face_name(stage, body)} doesn't beat {face_name(stage, target)}."
+    },
+  }
+}
+
+fn your_puppet(stage: Stage, square: Square) -> Body {
+  body = stage.occupant(square) else fail Refusal { message: "Nobody is on {grid.name(square)}." }
+  if owner(body) != :you {
+    fail Refusal { message: "The {puppet_name(stage, body)} is the rival's." }
+  }
+
+  body
+}
+
+pub fn check_swap(stage: Stage, first: HeadName, second: HeadName) -> Swap {
+  claim if succeeds { stage.may_swap(:you, result) }
+
+  swap = Swap { a: your_head(stage, first), b: your_head(stage, second) }
+  if swap.a == swap.b { fail Refusal { message: "Name two different heads." } }
+  swap
+}
+
+fn your_head(stage: Stage, name: HeadName) -> Body {
+  match name {
+    :square(square) => your_puppet(stage, square)
+    :face(face) => your_face(stage, face)
+  }
+}
+
+// A head in the box comes first, since it has no square to be named by.
+fn your_face(stage: Stage, face: Face) -> Body {
+  var worn = List<Body>()
+  for body in 0..body_count {
+    if stage.holder(body) != :you or stage.heads[body].face != face { continue }
+    if stage.squares[body] is none { return body }
+    worn.push(body)
+  }
+
+  match worn {
+    [body] => body
+    [] => fail Refusal { message: "You have no {face.name} head." }
+    else => fail Refusal { message: "Two of your puppets wear a {face.name} head. Name a square." }
+  }
+}
