@@ -1,7 +1,7 @@
 // Draws the stage as lines of text. Your puppets are in capitals, and the rival's aren't.
 import ./grid { Square }
 import ./play { Play, scene_count, spotlight }
-import ./props { Body, Face, Side, gait }
+import ./props { Body, Face, Side, body_count, gait }
 import ./stage { Clash, Stage }
 
 const cell_width = 6  // This fits "granny" and "slides".
@@ -84,6 +84,24 @@ pub fn threats(stage: Stage) -> List<Text> {
     clash_line("You threaten", stage, stage.threats(:you)),
     clash_line("Rival threatens", stage, stage.threats(:rival)),
   ]
+}
+
+// What matters behind the curtain, where any puppet in reach may turn out to be under threat.
+pub fn exposure(stage: Stage) -> List<Text> {
+  [
+    clash_line("In your reach", stage, stage.clashes(:you)),
+    clash_line("In the rival's reach", stage, stage.clashes(:rival)),
+  ]
+}
+
+// Every head that you hold, and where it is.
+pub fn your_heads(stage: Stage) -> Text {
+  var names = List<Text>()
+  for body in 0..body_count {
+    if stage.holder(body) == :you { names.push(puppet_name(stage, body)) }
+  }
+
+  "Your heads: {names.join(", ")}"
 }
 
 fn clash_line(title: Str, stage: Stage, clashes: [Clash]) -> Text {

@@ -1,0 +1,86 @@
+import ./grid
+import ./props { body_count }
+
+fn session_after(lines: [Text], seed: Int = 1) -> Session {
+  var session = Session.new(:easy, :you, seed)
+  for line in lines { _ = session.respond(line) }
+  session
+}
+
+const to_first_curtain: List<Text> = ["wait", "wait", "wait"]
+
+test "the rival answers a move, and opens if it's asked to" {
+  session = session_after(["b1 b2"])
+  expect session.record.size == 3 and session.record[1] == "  1. You:   FOOL walks b1-b2"
+  expect session.record[2].starts_with("  2. Rival: ")
+  expect Session.new(:easy, :rival, 1).record[1].starts_with("  1. Rival: ")
+}
+
+test "a line that's refused gets a reason and changes nothing" {
+  (before, line, reason) = each(
+    (List<Text>(), "dance", "That isn't a command."),
+    (List<Text>(), "b1 b3", "Your walker on b1 can't reach b3."),
+    (List<Text>(), "swap a1 b1", "The curtain isn't down."),
+    (List<Text>(), "ready", "The curtain isn't down."),
+    (to_first_curtain, "b1 b2", "Nobody moves while the curtain is down."),
+    (to_first_curtain, "wait", "Nobody moves while the curtain is down."),
+    (to_first_curtain, "swap a1 a2", "Nobody is on a2."),
+  )
+  var session = session_after(before)
+  expect session.respond(line) == [reason, session.prompt()]
+  var untouched = session_after(before)
+  expect session.state == untouched.state and session.record == untouched.record
+  expect session.rng.next() == untouched.rng.next()
+}
+
+test "swaps build on each other, until they're reset" {
+  var session = session_after(to_first_curtain + ["swap a1 c1"])
+  expect session.respond("swap king devil")[0]
+    == "Your heads: DEVIL a1, FOOL b1, WOLF c1, GRANNY d1, KING e1"
+  expect session.respond("reset")[0] == "Your heads: WOLF a1, FOOL b1, KING c1, GRANNY d1, DEVIL e1"
+}
+
+test "the rival's swaps don't depend on yours" {
+  seed = each(0..10)
+  plain = session_after(to_first_curtain + ["ready"], seed)
+  busy = session_after(
+    to_first_curtain + ["swap a1 b1", "reset", "swap c1 e1", "swap a1 d1", "ready"],
+    seed,
+  )
+  at = plain.record.find("Scene 2") else panic("the curtain rose")
+  expect busy.record[at + 1] != plain.record[at + 1]
+  expect busy.record[at + 2] == plain.record[at + 2]
+}
+
+// A line that's often legal, and often isn't.
+fn random_line(edit rng: Rng) -> Text {
+  from = grid.name(rng.below(grid.square_count))
+  to = grid.name(rng.below(grid.square_count))
+  match rng.below(40) {
+    0 => "wait"
+    1 => "ready"
+    2..=9 => "swap {from} {props.Face.all[rng.below(5)].name}"
+    else => "{from} {to}"
+  }
+}
+
+test "whatever is typed, the play ends, and heads change only as the curtain rises" {
+  seed = each(0..20)
+  var session = Session.new(:easy, Side.all[seed % 2], seed), rng = random.new(seed)
+  while not session.is_over() {
+    before = session.play()
+    line = random_line(edit rng)
+    _ = session.respond(line)
+    expect line == "ready" or session.play().stage.heads == before.stage.heads
+    expect session.play().phase() != :turn(:rival)
+  }
+
+  expect session.record[session.record.size - 1].ends_with(view.score(session.play()))
+}
+
+fn Session.play(self) -> Play {
+  match @state {
+    :on_stage(play) => play
+    :behind_curtain(interval) => interval.play
+  }
+}
