@@ -1,11 +1,41 @@
 // Heads Will Swap, a capture game that's played a line at a time.
-import ./play { Play }
-import ./stage { Stage }
-import ./view
+import cli
+import io
+import ./level { Level }
+import ./session { Session }
+
+// Plays Heads Will Swap against the computer.
+data Options {
+  level: Level = :normal,  // how hard the rival tries
+  second: Bool,            // let the rival move first
+  seed: Int?,              // make the rival's choices repeatable
+}
+
+Options is cli.Cli { level as "--level", seed as "--seed N" }
+
+fn print_lines(lines: [Text]) {
+  for line in lines { Console.print(line) }
+}
+
+// Plays until the play ends, the player quits or the input runs out.
+fn converse(edit session: Session) {
+  var input = io.stdin()
+  print_lines(session.screen(news: session.record))
+  while not session.is_over() {
+    line = input.read_line() else return
+    print_lines(session.respond(line.utf8_lossy()))
+  }
+}
 
 fn main() -> u8 {
+  options = cli.read<Options>("heads-will-swap") catch e { return cli.report(e) }
+  seed = options.seed else Random.below(1_000_000_000)
+  var session = Session.new(options.level, if options.second { :rival } else { :you }, seed)
   Console.print("HEADS WILL SWAP")
-  play = Play.new(Stage.opening(), :you)
-  for line in view.picture(play) + view.threats(play.stage) { Console.print(line) }
+  converse(edit session) catch e { return io.report(1, "heads-will-swap: {e}") }
+
+  // The seed gives away the rival's swaps, so it's only shown afterward.
+  Console.print("\nRecord of the play (level {options.level.name}, seed {seed})")
+  print_lines(session.record)
   0
 }

@@ -1,8 +1,48 @@
 // These tests run the real main on a simulated machine.
 import server/scenarios { run_command }
 
-test "it prints the circle of heads" with scenarios {
-  scenarios.run(main, autostart: false, () => {
-    expect run_command("").stdout.contains("king   beats wolf, granny\n")
+fn with_game(scene: fn()) { scenarios.run(main, autostart: false, scene) }
+
+// Each line that doesn't suit the moment is refused, so this gets to the end of any play.
+fn idle_player() -> Text { "wait\nready\n".repeat(40) }
+
+test "it shows the stage and the threats, and the record when the input ends" with scenarios {
+  with_game(() => {
+    result = run_command("--seed 7", input: "b1 b2\n")
+    expect result.exit_code == 0 and result.stderr == ""
+    expect result.stdout.contains("1 | WOLF   | FOOL   | KING   | GRANNY | DEVIL  |\n")
+    expect result.stdout.contains("You threaten: nothing\nRival threatens: nothing\n")
+    expect result.stdout.contains("seed 7)\nScene 1\n  1. You:   FOOL walks b1-b2\n  2. Rival: ")
+  })
+}
+
+test "a player who does nothing loses, and the same seed gives the same play" with scenarios {
+  with_game(() => {
+    result = run_command("--level easy --second --seed 3", input: idle_player())
+    expect result.exit_code == 0 and result.stdout.contains("The rival wins")
+    expect run_command("--level easy --second --seed 3", input: idle_player()) == result
+    expect run_command("--level easy --second --seed 4", input: idle_player()) != result
+  })
+}
+
+test "nothing is read after quit, and the seed is shown only then" with scenarios {
+  with_game(() => {
+    output = run_command("", input: "quit\nb1 b2\n").stdout
+    expect output.ends_with(")\nScene 1\n") and output.count("seed") == 1
+  })
+}
+
+test "bytes that aren't text are refused like any other mistake" with scenarios {
+  with_game(() => {
+    result = run_command("", input: concat([[u8(0xff), 0, 27], "\r\nb1 b2\r\n"]))
+    expect result.stdout.contains("That isn't a command.") and result.stdout.contains("b1-b2")
+  })
+}
+
+test "a wrong option exits with 2" with scenarios {
+  with_game(() => {
+    expect run_command("--level impossible").exit_code == 2
+    expect run_command("--seed many").exit_code == 2
+    expect run_command("--help").stdout.contains("--level")
   })
 }
