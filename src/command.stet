@@ -5,12 +5,15 @@ import ./props { Face }
 // A head is named by the square where it's worn, or by its face.
 pub type HeadName = square(Square) | face(Face)
 
+pub type Topic = moves | stage | record | rules | help
+
 pub type Command =
   | step(from: Square, to: Square)
   | wait
   | swap(HeadName, HeadName)
   | reset
   | ready
+  | show(Topic)
   | quit
 
 pub fn parse(line: Str) -> Command? {
@@ -21,6 +24,7 @@ pub fn parse(line: Str) -> Command? {
     ["reset"] => :reset
     ["ready"] => :ready
     ["quit"] => :quit
+    [word] if Topic.from_name(word) is some(topic) => :show(topic)
     words => parse_step(words.join(""))
   }
 }

@@ -1,6 +1,7 @@
 // Heads Will Swap, a capture game that's played a line at a time.
 import cli
 import io
+import ./guide
 import ./level { Level }
 import ./session { Session }
 
@@ -20,7 +21,7 @@ fn print_lines(lines: [Text]) {
 // Plays until the play ends, the player quits or the input runs out.
 fn converse(edit session: Session) {
   var input = io.stdin()
-  print_lines(session.screen(news: session.record))
+  print_lines(session.screen(news: session.record[1..]))  // The status line names the scene.
   while not session.is_over() {
     line = input.read_line() else return
     print_lines(session.respond(line.utf8_lossy()))
@@ -31,7 +32,7 @@ fn main() -> u8 {
   options = cli.read<Options>("heads-will-swap") catch e { return cli.report(e) }
   seed = options.seed else Random.below(1_000_000_000)
   var session = Session.new(options.level, if options.second { :rival } else { :you }, seed)
-  Console.print("HEADS WILL SWAP")
+  Console.print(guide.welcome)
   converse(edit session) catch e { return io.report(1, "heads-will-swap: {e}") }
 
   // The seed gives away the rival's swaps, so it's only shown afterward.

@@ -1,6 +1,7 @@
 // One play against the computer. It takes the player's lines, and returns the lines to print.
 import random { Rng }
-import ./command { Command }
+import ./command { Command, Topic }
+import ./guide
 import ./interval { Interval }
 import ./level { Level }
 import ./play { Move, Play, moves_per_scene, scene_count }
@@ -34,7 +35,8 @@ pub fn Session.is_over(self) -> Bool {
 
 pub fn Session.respond(edit self, line: Str) -> List<Text> {
   if line.is_blank() { return [@prompt()] }
-  command = command.parse(line) else return ["That isn't a command.", @prompt()]
+  command =
+    command.parse(line) else return ["That isn't a command. Type help for the list.", @prompt()]
   @obey(command) catch refusal { [refusal.message, @prompt()] }
 }
 
@@ -60,6 +62,7 @@ fn Session.obey(edit self, command: Command) -> List<Text> {
       return @rehearse(interval)
     }
     :ready => @raise_curtain(@interval())
+    :show(topic) => return @show(topic)
     :quit => {
       @has_quit = true
       return []
@@ -67,6 +70,18 @@ fn Session.obey(edit self, command: Command) -> List<Text> {
   }
 
   @screen(news: @record[known..])
+}
+
+fn Session.show(self, topic: Topic) -> List<Text> {
+  lines = match topic {
+    :stage => return @screen(news: [])
+    :moves => view.your_moves(@scene_in_progress().stage)
+    :record => @record
+    :rules => guide.rules()
+    :help => guide.help()
+  }
+
+  lines + [@prompt()]
 }
 
 fn Session.scene_in_progress(self) -> Play {
@@ -128,8 +143,8 @@ pub fn Session.screen(self, news: [Text]) -> List<Text> {
   }
 
   var lines: List<Text> = [""]
-  lines += view.picture(play) + [""]
-  lines.extend(news)
+  lines += view.picture(play)
+  if not news.is_empty() { lines += [""] + news }
   if not @is_over() { lines += ["", @status()] + dangers + [@prompt()] }
   lines
 }
@@ -150,7 +165,7 @@ fn Session.status(self) -> Text {
 
 fn Session.prompt(self) -> Text {
   match @state {
-    :on_stage(_) => "Your move? (FROM TO, wait)"
+    :on_stage(_) => "Your move? (FROM TO, wait, moves, help)"
     :behind_curtain(_) => "Your swaps? (swap SQUARE SQUARE, swap SQUARE HEAD, reset, ready)"
   }
 }

@@ -18,7 +18,7 @@ test "the rival answers a move, and opens if it's asked to" {
 
 test "a line that's refused gets a reason and changes nothing" {
   (before, line, reason) = each(
-    (List<Text>(), "dance", "That isn't a command."),
+    (List<Text>(), "dance", "That isn't a command. Type help for the list."),
     (List<Text>(), "b1 b3", "Your walker on b1 can't reach b3."),
     (List<Text>(), "swap a1 b1", "The curtain isn't down."),
     (List<Text>(), "ready", "The curtain isn't down."),
@@ -50,6 +50,28 @@ test "the rival's swaps don't depend on yours" {
   at = plain.record.find("Scene 2") else panic("the curtain rose")
   expect busy.record[at + 1] != plain.record[at + 1]
   expect busy.record[at + 2] == plain.record[at + 2]
+}
+
+test "each topic can be shown, and costs no turn" {
+  (line, expected) = each(
+    ("moves", "KING c1 slides to c2 c3 c4"),
+    ("stage", "Your box: empty"),
+    ("record", "Scene 1"),
+    ("rules", "  king   beats wolf, granny"),
+    ("help", "Behind the curtain"),
+  )
+  var session = session_after([])
+  expect session.respond(line).has(expected)
+  expect session.state == session_after([]).state
+}
+
+test "the stage behind the curtain has your new heads and the rival's old ones" {
+  var session = session_after(to_first_curtain + ["swap a1 c1"], each(0..5))
+  shown = session.respond("stage")
+  expect shown.has("1 | KING   | FOOL   | WOLF   | GRANNY | DEVIL  |")
+  var expected = session.play()
+  expected.raise_curtain([stage.Swap { a: 0, b: 2 }], [])
+  expect shown[1..20] == view.picture(expected)[..]
 }
 
 // A line that's often legal, and often isn't.

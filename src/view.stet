@@ -104,6 +104,17 @@ pub fn your_heads(stage: Stage) -> Text {
   "Your heads: {names.join(", ")}"
 }
 
+// A line for each of your puppets, with the squares that it may go to. An x marks a capture.
+pub fn your_moves(stage: Stage) -> List<Text> {
+  stage.steps(:you).chunks_by(step => step.body).map(steps => {
+    squares = steps.map(step => {
+      "{if stage.occupant(step.to) is none { "" } else { "x" }}{grid.name(step.to)}"
+    })
+
+    "{puppet_name(stage, steps[0].body)} {gait(steps[0].body).name} to {squares.join(" ")}"
+  })
+}
+
 fn clash_line(title: Str, stage: Stage, clashes: [Clash]) -> Text {
   if clashes.is_empty() { return "{title}: nothing" }
   pairs = clashes.map(clash => {

@@ -38,3 +38,13 @@ test "threats are listed for both sides" {
   ]
   expect threats(Stage.opening()) == ["You threaten: nothing", "Rival threatens: nothing"]
 }
+
+test "your moves are listed by puppet, with the captures marked" {
+  expect your_moves(crossroads())
+    == ["WOLF a1 hops to c2", "FOOL a2 walks to b1 xb2 a3 xb3", "KING c1 slides to b1 d1 e1 c2 xc3"]
+}
+
+test "behind the curtain, every puppet in reach is listed, whatever its head" {
+  expect exposure(Stage.opening())
+    == ["In your reach: KING c1 > king c5", "In the rival's reach: king c5 > KING c1"]
+}

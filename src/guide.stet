@@ -1,0 +1,46 @@
+// What the program says about itself.
+import ./view
+
+pub const welcome = "HEADS WILL SWAP. Type rules to learn the game, or help for the commands."
+
+pub fn help() -> List<Text> {
+  """
+    During a scene
+      b1 b2         move a puppet, or capture with it
+      wait          let your turn go by
+      moves         list your legal moves
+    Behind the curtain
+      swap a1 c1    exchange the heads of two of your puppets
+      swap a1 fool  give a puppet that head, from your box if one is there
+      reset         take back all of these swaps
+      ready         raise the curtain
+    At any time
+      stage         show the stage and the threats again
+      record        show the play so far
+      rules, help, quit
+    """.lines()
+    .map(line => Text(line))
+}
+
+pub fn rules() -> List<Text> {
+  movement = """
+    BODIES set how a puppet moves. A walker steps to any neighboring square, even
+    diagonally. A hopper leaps like a knight. A slider runs like a rook.
+
+    HEADS set whom it can capture, by moving onto them. Twins are harmless.
+    """
+  course = """
+
+    A SCENE is five moves, and turns always alternate, so whoever moves last in one
+    scene moves second in the next. Then the curtain falls, and both sides secretly
+    rearrange their heads. A puppet that you capture goes into your prop box, and
+    you may wear its head from the next curtain on. Its body stays in the box.
+
+    APPLAUSE is 2 for a capture, and 1 for standing in the spotlight (*) as the
+    curtain falls. Capture three puppets to win at once. Otherwise, whoever has more
+    applause after eight scenes wins.
+    """
+  movement.lines().map(line => Text(line))
+    + view.circle().map(line => "  {line}")
+    + course.lines().map(line => Text(line))
+}
