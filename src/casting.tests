@@ -16,7 +16,7 @@ test "a side swaps only heads that it holds" {
   for seed in 0..40 {
     var play = Play.new(random_stage(seed), :you), rng = random.new(seed)
     if play.phase() is :over(_) { continue }
-    wait_until(edit play, 5)
+    wait_until(edit play, 7)
     side = Side.all[seed % 2]
     expect choose_swaps(play, side, 4, 1, edit rng).all(swap => play.stage.may_swap(side, swap))
   }
@@ -35,14 +35,14 @@ test "it wears the captured head that's sure to win" {
     "devil@box granny@a5 granny@c3 wolf@e5 devil@box",
   )
   var play = Play.new(stage, :you), rng = random.new(each(0..5))
-  wait_until(edit play, 5)
+  wait_until(edit play, 7)
   play.raise_curtain([], choose_swaps(play, :rival, 40, 1, edit rng))
   expect play.stage.heads[7].face == :fool
 }
 
 test "its choice can't be predicted" {
   var play = Play.new(Stage.opening(), :you), seen = Set<Face>()
-  wait_until(edit play, 5)
+  wait_until(edit play, 7)
   for seed in 0..30 {
     var rng = random.new(seed), stage = copy play.stage
     stage.rearrange(:rival, choose_swaps(play, :rival, 12, 1, edit rng))

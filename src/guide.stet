@@ -31,14 +31,16 @@ pub fn rules() -> List<Text> {
     """
   course = """
 
-    A SCENE is five moves, and turns always alternate, so whoever moves last in one
-    scene moves second in the next. Then the curtain falls, and both sides secretly
-    rearrange their heads. A puppet that you capture goes into your prop box, and
-    you may wear its head from the next curtain on. Its body stays in the box.
+    SCENES are five moves long, apart from the first, which is one move each. Turns
+    always alternate, so whoever ends a scene moves second in the next.
+
+    THE CURTAIN falls between scenes, and both sides secretly rearrange their heads.
+    A puppet that you capture goes into your prop box, and you may wear its head
+    from the next curtain on. Its body stays in the box.
 
     APPLAUSE is 2 for a capture, and 1 for standing in the spotlight (*) as the
     curtain falls. Capture three puppets to win at once. Otherwise, whoever has more
-    applause after eight scenes wins.
+    applause after seven scenes wins.
     """
   movement.lines().map(line => Text(line))
     + view.circle().map(line => "  {line}")

@@ -3,7 +3,7 @@ import ./stage { Stage }
 
 fn first_interval(seed: Int) -> Interval {
   var play = Play.new(Stage.opening(), :you), rng = random.new(seed)
-  wait_until(edit play, 5)
+  wait_until(edit play, 2)
   Interval.begin(play, :normal, edit rng)
 }
 

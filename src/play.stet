@@ -3,21 +3,30 @@ import ./grid { Square }
 import ./props { Side, body_count, owner }
 import ./stage { Stage, Step, Swap, is_fair_step, source }
 
-pub const scene_count = 8
-pub const moves_per_scene = 5  // It's odd, so that the sides take turns to lead a scene.
+pub const scene_count = 7
+const moves_per_scene = 5  // It's odd, so that the sides take turns to lead a scene.
 pub const captures_to_win = 3
 pub const applause_per_capture = 2  // The spotlight earns 1.
 
-const last_move = scene_count * moves_per_scene
+// The side that leads scene 2 strikes first. After a full first scene, that decided most plays.
+const moves_in_first_scene = 2
+const last_move = moves_in_first_scene + (scene_count - 1) * moves_per_scene
 
 type MoveCount = Int where 0 <= it <= last_move
 pub type Scene = Int where 1 <= it <= scene_count
 
+pub fn scene_length(scene: Scene) -> Int {
+  if scene == 1 { moves_in_first_scene } else { moves_per_scene }
+}
+
+// The number of moves that have been made when a scene's curtain falls.
+fn scene_end(scene: Scene) -> Int { moves_in_first_scene + (scene - 1) * moves_per_scene }
+
 // It stays on the middle rank, which is as near to one side as to the other.
 pub table spotlight(scene: Scene) -> Square {
-  1 or 2 or 7 or 8 => 12
-  3 or 4           => 11
-  else             => 13
+  1..=3 => 12  // c3
+  4..=5 => 11  // b3
+  6..=7 => 13  // d3
 }
 
 pub type Move = step(Step) | wait
@@ -32,7 +41,7 @@ pub type Play {
   your_spotlights: Size = 0,
   rival_spotlights: Size = 0,
 }
-  claim (@scene - 1) * moves_per_scene <= @moves_made <= @scene * moves_per_scene
+  claim scene_end(@scene) - scene_length(@scene) <= @moves_made <= scene_end(@scene)
 
 pub fn Play.new(stage: Stage, opener: Side) -> Play { Play { stage, opener } }
 
@@ -41,7 +50,7 @@ pub fn Play.mover(self) -> Side {
   if @moves_made % 2 == 0 { @opener } else { @opener.other() }
 }
 
-pub fn Play.moves_left_in_scene(self) -> Int { @scene * moves_per_scene - @moves_made }
+pub fn Play.moves_left_in_scene(self) -> Int { scene_end(@scene) - @moves_made }
 
 pub fn Play.applause(self, side: Side) -> Int {
   spotlights = if side == :you { @your_spotlights } else { @rival_spotlights }
@@ -49,7 +58,7 @@ pub fn Play.applause(self, side: Side) -> Int {
 }
 
 pub fn Play.phase(self) -> Phase {
-  claim if @moves_made >= 40 { result is :over(_) }
+  claim if @moves_made >= 32 { result is :over(_) }
 
   if @stage.captures(:you) >= captures_to_win { return :over(:rout(:you)) }
   if @stage.captures(:rival) >= captures_to_win { return :over(:rout(:rival)) }

@@ -1,17 +1,17 @@
 import ./helpers { act, at, stage_of, wait_until }
 
-test "turns alternate, and the curtain falls after every fifth move" {
+test "turns alternate, and the curtain falls after two moves and then after every five" {
   opener = each(Side.all)
   var play = Play.new(Stage.opening(), opener), expected = opener
-  for scene in 1..=8 {
-    for _ in 0..5 {
+  for scene in 1..=7 {
+    for _ in 0..(if scene == 1 { 2 } else { 5 }) {
       expect play.scene == scene and play.phase() == :turn(expected)
       play.make_move(:wait)
       expected = expected.other()
     }
 
     expect play.moves().is_empty() and not play.is_legal(:wait)
-    if scene < 8 { play.raise_curtain([], []) }
+    if scene < 7 { play.raise_curtain([], []) }
   }
 
   expect play.phase() == :over(:draw)
@@ -33,7 +33,7 @@ test "a troupe that's hemmed in can still wait" {
 
 test "the spotlight earns applause only as the curtain falls" {
   var play = Play.new(Stage.opening(), :you)
-  act(edit play, "c1c3 wait wait wait")
+  act(edit play, "c1c3")
   expect play.applause(:you) == 0
   act(edit play, "wait")
   expect play.applause(:you) == 1 and play.applause(:rival) == 0
@@ -43,8 +43,8 @@ test "the side with more applause wins after the last scene" {
   side = each(Side.all)
   var play = Play.new(Stage.opening(), side)
   act(edit play, if side == :you { "c1c3" } else { "c5c3" })
-  wait_until(edit play, 40)
-  expect play.applause(side) == 4 and play.applause(side.other()) == 0
+  wait_until(edit play, 32)
+  expect play.applause(side) == 3 and play.applause(side.other()) == 0
   expect play.phase() == :over(:more_applause(side))
 }
 
@@ -55,14 +55,15 @@ test "a capture earns two, and the third ends the play at once" {
   )
   var play = Play.new(stage, :you)
   act(edit play, "c1c4 wait")
+  play.raise_curtain([], [])
   expect play.applause(:you) == 4 and play.phase() == :turn(:you)
   act(edit play, "c4a4")
   expect play.phase() == :over(:rout(:you))
 }
 
 test "a swap behind the curtain makes a capture, unless the other side guesses it" {
-  var play = Play.new(Stage.opening(), :rival)
-  wait_until(edit play, 5)
+  var play = Play.new(Stage.opening(), :you)
+  wait_until(edit play, 2)
   capture = Move.step(Step { body: 2, to: at("c5") })
   var unguessed = copy play, guessed = copy play
   unguessed.raise_curtain([Swap { a: 2, b: 1 }], [])                   // Your fool faces the king.

@@ -11,10 +11,8 @@ test "a step, a wait and the curtain" {
   var play = Play.new(Stage.opening(), :you)
   expect lines_of(play, :step(Step { body: 2, to: at("c3") })) == ["  1. You:   KING slides c1-c3"]
   act(edit play, "c1c3")
-  expect lines_of(play, :wait) == ["  2. Rival: wait"]
-  wait_until(edit play, 4)
   expect lines_of(play, :wait)
-    == ["  5. You:   wait", "     Curtain. You hold the spotlight on c3."]
+    == ["  2. Rival: wait", "     Curtain. You hold the spotlight on c3."]
 }
 
 test "a capture that ends the play" {
@@ -30,17 +28,17 @@ test "a capture that ends the play" {
 
 test "a draw" {
   var play = Play.new(Stage.opening(), :you)
-  wait_until(edit play, 39)
+  wait_until(edit play, 31)
   expect lines_of(play, :wait) == [
-    " 40. Rival: wait",
-    "     Curtain. Nobody holds the spotlight on c3.",
+    " 32. Rival: wait",
+    "     Curtain. Nobody holds the spotlight on d3.",
     "It's a draw. Applause: you 0, rival 0.",
   ]
 }
 
 test "a new scene shows only the faces that changed" {
   var play = Play.new(Stage.opening(), :you)
-  wait_until(edit play, 5)
+  wait_until(edit play, 2)
   play.raise_curtain([Swap { a: 0, b: 2 }], [Swap { a: 5, b: 6 }, Swap { a: 6, b: 5 }])
   expect scene_lines(Stage.opening(), play) == [
     "Scene 2",

@@ -71,7 +71,28 @@ fn estimate(play: Play) -> Int {
     }
   }
 
-  standing(play, side) - standing(play, side.other())
+  standing(play, side) - standing(play, side.other()) + initiative(play)
+}
+
+// What it's worth to move next. At the curtain the heads are unknown, so any enemy in reach may
+// fall, though the side that moves second seldom gets to strike. The weights come from self-play.
+fn initiative(play: Play) -> Int {
+  side = play.mover()
+  if play.phase() is not :curtain {
+    return if play.stage.threats(side).is_empty() { 0 } else { 150 }
+  }
+
+  strike = percent_chance(play.stage.clashes(side).size)
+  counterstrike = percent_chance(play.stage.clashes(side.other()).size)
+  (300 * strike - 30 * counterstrike) / 100
+}
+
+// Roughly how often the new heads allow a capture. A face defeats two of the five.
+table percent_chance(clash_count: Size) -> Int {
+  0    => 0
+  1    => 40
+  2    => 65
+  else => 80
 }
 
 fn standing(play: Play, side: Side) -> Int {

@@ -21,7 +21,8 @@ test "pruning doesn't change the score, or the worth of the chosen move" {
   for seed in 0..30 {
     var play = Play.new(random_stage(seed), Side.all[seed % 2])
     if play.phase() is :over(_) { continue }
-    wait_until(edit play, seed % 5)
+    wait_until(edit play, 2 + seed % 5)
+    if play.phase() is :curtain { play.raise_curtain([], []) }
     expected = minimax(play, 3)
     expect worth(play, play.mover(), 3) == expected
     expect worth(play, play.mover().other(), 3) == -expected
@@ -48,9 +49,22 @@ test "it gets out of a threat" {
   expect play.stage.threats(:you).is_empty()
 }
 
+test "it doesn't end a scene in reach of the side that leads the next" {
+  // The walker on a3 stands beside an enemy that it can't defeat, and can back away.
+  stage = stage_of(
+    "wolf@a1 fool@a3 king@d1 granny@e2 devil@e1",
+    "wolf@a5 fool@a4 king@c5 devil@d5 granny@e5",
+  )
+  var play = Play.new(stage, :you)
+  wait_until(edit play, 6)
+  expect not play.stage.clashes(:rival).is_empty()
+  play.make_move(choice(play, 1, each(0..5)))
+  expect play.stage.clashes(:rival).is_empty()
+}
+
 test "it steps into the spotlight before the last curtain" {
   var play = Play.new(Stage.opening(), :you)
-  wait_until(edit play, 39)
+  wait_until(edit play, 31)
   play.make_move(choice(play, 1, each(0..5)))
   expect play.phase() == :over(:more_applause(:rival))
 }

@@ -4,7 +4,7 @@ import ./command { Command, Topic }
 import ./guide
 import ./interval { Interval }
 import ./level { Level }
-import ./play { Move, Play, moves_per_scene, scene_count }
+import ./play { Move, Play, scene_count, scene_length }
 import ./props { Side }
 import ./record
 import ./referee { Refusal }
@@ -152,8 +152,9 @@ pub fn Session.screen(self, news: [Text]) -> List<Text> {
 fn Session.status(self) -> Text {
   match @state {
     :on_stage(play) => {
-      move = moves_per_scene - play.moves_left_in_scene() + 1
-      "Scene {play.scene} of {scene_count}, move {move} of {moves_per_scene}. {view.score(play)}"
+      length = scene_length(play.scene)
+      move = length - play.moves_left_in_scene() + 1
+      "Scene {play.scene} of {scene_count}, move {move} of {length}. {view.score(play)}"
     }
     :behind_curtain(interval) => {
       play = interval.play

@@ -7,11 +7,11 @@ fn session_after(lines: [Text], seed: Int = 1) -> Session {
   session
 }
 
-const to_first_curtain: List<Text> = ["wait", "wait", "wait"]
+const to_first_curtain: List<Text> = ["wait"]
 
 test "the rival answers a move, and opens if it's asked to" {
   session = session_after(["b1 b2"])
-  expect session.record.size == 3 and session.record[1] == "  1. You:   FOOL walks b1-b2"
+  expect session.record.size == 4 and session.record[1] == "  1. You:   FOOL walks b1-b2"
   expect session.record[2].starts_with("  2. Rival: ")
   expect Session.new(:easy, :rival, 1).record[1].starts_with("  1. Rival: ")
 }
