@@ -4,6 +4,7 @@ import io
 import ./guide
 import ./level { Level }
 import ./session { Session }
+import ./view
 
 // Plays Heads Will Swap against the computer.
 data Options {
@@ -15,7 +16,7 @@ data Options {
 Options is cli.Cli { level as "--level", seed as "--seed N" }
 
 fn print_lines(lines: [Text]) {
-  for line in lines { Console.print(line) }
+  for line in lines.flat_map(line => view.wrap(line)) { Console.print(line) }
 }
 
 // Plays until the play ends, the player quits or the input runs out.

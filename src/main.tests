@@ -25,6 +25,14 @@ test "a player who does nothing loses, and the same seed gives the same play" wi
   })
 }
 
+test "every line fits in 80 columns" with scenarios {
+  with_game(() => {
+    input = "rules\nhelp\nmoves\n" + "wait\nswap king wolf\nready\n".repeat(40)
+    output = run_command("--seed {each(0..3)}", input: input).stdout
+    expect output.lines().filter(line => line.size > 80) == []
+  })
+}
+
 test "nothing is read after quit, and the seed is shown only then" with scenarios {
   with_game(() => {
     output = run_command("", input: "quit\nb1 b2\n").stdout

@@ -158,8 +158,8 @@ fn Session.status(self) -> Text {
     }
     :behind_curtain(interval) => {
       play = interval.play
-      leader = if play.mover() == :you { "You lead" } else { "The rival leads" }
-      "{leader} scene {play.scene + 1}, and the rival's swaps are sealed. {view.score(play)}"
+      leader = if play.mover() == :you { "You lead" } else { "It leads" }
+      "The rival has sealed its swaps. {leader} scene {play.scene + 1}. {view.score(play)}"
     }
   }
 }

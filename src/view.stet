@@ -4,6 +4,7 @@ import ./play { Play, scene_count, spotlight }
 import ./props { Body, Face, Side, body_count, gait }
 import ./stage { Clash, Stage }
 
+const screen_width = 80
 const cell_width = 6  // This fits "granny" and "slides".
 
 fn in_case_of(side: Side, word: Str) -> Text {
@@ -122,4 +123,23 @@ fn clash_line(title: Str, stage: Stage, clashes: [Clash]) -> Text {
   })
 
   "{title}: {pairs.join(", ")}"
+}
+
+// Breaks a long list after its commas, and indents the rest below it.
+pub fn wrap(line: Str) -> List<Text> {
+  if line.size <= screen_width { return [line] }
+  indent = " ".repeat(line.size - line.trim_start().size + 4)
+  var lines = List<Text>(), current = ""
+  for item in line.split_text(", ") {
+    if current.is_empty() {
+      current.add(item)
+    } else if "{current}, {item},".size <= screen_width {
+      current.add(", {item}")
+    } else {
+      lines.push("{current},")
+      current = "{indent}{item}"
+    }
+  }
+
+  lines + [current]
 }

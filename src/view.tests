@@ -48,3 +48,11 @@ test "behind the curtain, every puppet in reach is listed, whatever its head" {
   expect exposure(Stage.opening())
     == ["In your reach: KING c1 > king c5", "In the rival's reach: king c5 > KING c1"]
 }
+
+test "a long list is broken between its items" {
+  expect wrap("") == [""] and wrap("a, b") == ["a, b"]
+  expect wrap("  Heads: {List.filled(5, "a5 wolf to granny").join(", ")}") == [
+    "  Heads: a5 wolf to granny, a5 wolf to granny, a5 wolf to granny,",
+    "      a5 wolf to granny, a5 wolf to granny",
+  ]
+}
