@@ -1,4 +1,4 @@
-import ./helpers { stage_of }
+import ./helpers { random_stage, stage_of }
 
 fn crossroads() -> Stage {
   stage_of(
@@ -55,4 +55,21 @@ test "a long list is broken between its items" {
     "  Heads: a5 wolf to granny, a5 wolf to granny, a5 wolf to granny,",
     "      a5 wolf to granny, a5 wolf to granny",
   ]
+}
+
+test "any stage's picture shows ten heads and ten bodies, and each puppet on its square" {
+  for seed in 0..100 {
+    stage = random_stage(seed)
+    lines = picture(Play.new(stage, :you))
+    drawn =
+      (lines[..17].map(line => Text(line.first_bytes(48))) + lines[17..]).join("\n").lower_ascii()
+    expect Face.all.all(face => drawn.count(face.name) == 2)
+    expect ["walk", "hop", "slide"].map(word => drawn.count(word)) == [4, 4, 2]
+    for body, place in stage.squares {
+      square = place else continue
+      face = stage.heads[body].face.name
+      cell = lines[2 + 3 * (4 - square / 5)][4 + 9 * (square % 5)..].first_bytes(6).trim()
+      expect cell == if body < 5 { face.upper_ascii() } else { Text(face) }
+    }
+  }
 }
