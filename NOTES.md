@@ -20,3 +20,17 @@
    rises.
 6. The threats that I'm shown are exactly the captures that could be made.
 7. I always have a move, a mistyped line costs me nothing, and the play always ends.
+
+## Other rules
+- The spotlight is on c3 in scenes 1 to 3, on b3 in scenes 4 and 5, and on d3 in scenes 6 and 7.
+- Behind the curtain, the picture has your new heads, the rival's old ones and the coming scene's
+  spotlight. In place of the threats, it lists who is in reach of whom, whatever their heads.
+- A threat is a capture that could be made if it were that side's turn, even if the curtain will
+  fall first.
+- Commands may be in either case. A move may be written `b1b2`, `b1-b2` or `b1xb2`, and `pass` means
+  `wait`.
+- If two of your puppets wear the face that a swap names, and none is in your box, you're asked for a
+  square.
+- The seed would give away the rival's swaps, so it's printed only with the final record.
+- `quit` and the end of the input both print the record and exit with 0. A wrong option exits with 2,
+  and input that can't be read with 1. Nothing is saved.
