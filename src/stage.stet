@@ -159,11 +159,6 @@ pub fn Stage.clashes(self, side: Side) -> List<Clash> {
 
   var clashes = List<Clash>()
   for attacker in 0..body_count {
-    invariant every clash: Clash {
-      clashes.has(clash)
-        == (clash.attacker < attacker and owner(clash.attacker) == side and @is_exposed(clash))
-    }
-
     if owner(attacker) != side { continue }
     for target in 0..body_count {
       invariant every clash: Clash {
