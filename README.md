@@ -47,13 +47,14 @@ at the end. Your puppets are in capitals.
   it gets. The stage that's previewed for you doesn't depend on its swaps, and you get the heads that
   it shows.
 - The threats that are found are exactly the captures that the rules allow.
-- Your step is accepted exactly when the rules allow it, you can always wait on your turn, and a
-  refused command changes nothing. A play is over after 32 moves at most.
+- Your step is accepted exactly when your puppet reaches the square, and that's empty or has an enemy
+  that it defeats. You can always wait on your turn, and a refused step or swap changes nothing.
+- A play is over after 32 moves at most.
 
 ## What's only tested or checked
 - Which squares each body reaches, and the list of legal steps, are tested against a separate model.
   Every move that's made, the computer's too, is checked against the rules as the program runs.
 - That the computer's swaps are sealed once, as the curtain falls, and that the screen shows only the
   preview until it rises, are tested.
-- So are applause, who wins, reading commands, all that's printed, and the search, which is compared
-  with plain minimax.
+- So are whose turn it is, whose box a captured puppet goes to, applause, who wins, reading commands,
+  all that's printed, and the search, which is compared with plain minimax.

@@ -89,6 +89,14 @@ pub fn Stage.reaches(self, body: Body, to: Square) -> Bool {
 }
 
 pub fn Stage.obstacle(self, step: Step) -> Obstacle? {
+  // A puppet may go to any square that it reaches, unless someone is there that it can't capture.
+  claim (result is none)
+    == (@reaches(step.body, step.to) and every other in 0..body_count {
+      if @squares[other] == step.to {
+        owner(other) != owner(step.body) and defeats(@heads[step.body].face, @heads[other].face)
+      }
+    })
+
   if @squares[step.body] is none { return :off_stage }
   if not @reaches(step.body, step.to) { return :out_of_reach }
   target = try @occupant(step.to)
