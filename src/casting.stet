@@ -55,7 +55,7 @@ fn faces_on_stage(stage: Stage) -> List<Face> {
 }
 
 // The swaps of a Fisher-Yates shuffle of all the heads that a side holds.
-pub fn random_swaps(stage: Stage, side: Side, edit rng: Rng) -> List<Swap> {
+fn random_swaps(stage: Stage, side: Side, edit rng: Rng) -> List<Swap> {
   claim result.all(swap => stage.may_swap(side, swap))
 
   var held = List<Body>(), swaps = List<Swap>()

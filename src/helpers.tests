@@ -2,7 +2,7 @@
 import random
 import ./grid { Square }
 import ./play { Play }
-import ./props { Body, Face, body_count }
+import ./props { body_count }
 import ./stage { Stage, Step }
 
 pub fn at(word: Str) -> Square { grid.parse(word) else panic("not a square") }

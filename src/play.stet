@@ -5,8 +5,8 @@ import ./stage { Stage, Step, Swap, is_fair_step, source }
 
 pub const scene_count = 7
 const moves_per_scene = 5  // It's odd, so that the sides take turns to lead a scene.
-pub const captures_to_win = 3
-pub const applause_per_capture = 2  // The spotlight earns 1.
+const captures_to_win = 3
+const applause_per_capture = 2  // The spotlight earns 1.
 
 // The side that leads scene 2 strikes first. After a full first scene, that decided most plays.
 const moves_in_first_scene = 2

@@ -1,6 +1,6 @@
 // The record of a play, in the words that the player sees as each thing happens.
 import ./grid
-import ./play { Ending, Move, Play, applause_per_capture, spotlight }
+import ./play { Ending, Move, Play, spotlight }
 import ./props { Side, body_count, gait, owner }
 import ./stage { Stage }
 import ./view { face_name }

@@ -2,8 +2,8 @@
 // heads will be worn there.
 import random { Rng }
 import ./grid { Square }
-import ./play { Move, Play, scene_count, spotlight }
-import ./props { Side, gait, owner }
+import ./play { Move, Play, spotlight }
+import ./props { Side, owner }
 import ./stage { Stage }
 
 // Scores are in hundredths of a point of applause.

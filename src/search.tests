@@ -1,4 +1,4 @@
-import ./helpers { act, at, random_stage, stage_of, wait_until }
+import ./helpers { at, random_stage, stage_of, wait_until }
 import ./stage { Step }
 
 fn choice(play: Play, depth: Int, seed: Int) -> Move {

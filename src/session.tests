@@ -1,5 +1,5 @@
 import ./grid
-import ./props { body_count }
+import ./props
 
 fn session_after(lines: [Text], seed: Int = 1) -> Session {
   var session = Session.new(:easy, :you, seed)
