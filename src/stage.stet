@@ -82,11 +82,38 @@ pub fn Stage.captures(self, side: Side) -> Int {
 
 // Whether a body could get to a square, whoever stands there. Heads play no part in this.
 pub fn Stage.reaches(self, body: Body, to: Square) -> Bool {
+  claim result == moves_as_its_body_does(@squares, body, to)
+
   from = @squares[body] else return false
   if not gait(body).connects(from, to) { return false }
   gait(body) != :slides
     or not @squares.any(place => place is some(middle) and grid.is_between(middle, from, to))
 }
+
+// The rules of movement, in files and ranks. It isn't given the heads, so they can't matter, and it
+// shares nothing with the code in grid, so that one slip can't change both.
+pub spec fn moves_as_its_body_does(squares: [Square?; body_count], body: Body, to: Square) -> Bool {
+  from = squares[body] else return false
+  right = to % 5 - from % 5
+  up = to / 5 - from / 5
+
+  // From the a file to the e file, each side starts with a hopper, a walker, a slider, a walker and
+  // a hopper.
+  match body % 5 {
+    1 | 3 => from != to and -1 <= right <= 1 and -1 <= up <= 1
+    0 | 4 => (right is -1 | 1 and up is -2 | 2) or (right is -2 | 2 and up is -1 | 1)
+    else => from != to and (right == 0 or up == 0) and every other in 0..body_count {
+      if squares[other] is some(middle) { not is_on_the_way(middle, from, to) }
+    }
+  }
+}
+
+spec fn is_on_the_way(middle: Square, from: Square, to: Square) -> Bool {
+  (middle / 5 == from / 5 == to / 5 and is_inside(middle % 5, from % 5, to % 5))
+    or (middle % 5 == from % 5 == to % 5 and is_inside(middle / 5, from / 5, to / 5))
+}
+
+spec fn is_inside(middle: Int, a: Int, b: Int) -> Bool { a < middle < b or b < middle < a }
 
 pub fn Stage.obstacle(self, step: Step) -> Obstacle? {
   // A puppet may go to any square that it reaches, unless someone is there that it can't capture.
