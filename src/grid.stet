@@ -49,7 +49,11 @@ fn find_destinations(gait: Gait, from: Square) -> List<Square> {
 }
 
 // Every square that `connects` allows, looked up in a table because the search asks so often.
-pub fn Gait.destinations(self, from: Square) -> [Square] { destination_lists[Int(self)][from] }
+pub fn Gait.destinations(self, from: Square) -> [Square] {
+  claim every to: Square { result.has(to) == @connects(from, to) }
+
+  destination_lists[Int(self)][from]
+}
 
 // Whether `middle` lies strictly between two squares of one rank or one file.
 pub fn is_between(middle: Square, from: Square, to: Square) -> Bool {

@@ -76,6 +76,11 @@ pub fn Play.phase(self) -> Phase {
 
 pub fn Play.is_legal(self, move: Move) -> Bool {
   claim if @phase() is :turn(_) and move is :wait { result }
+  claim result
+    == (@phase() == :turn(@mover()) and match move {
+      :step(step) => owner(step.body) == @mover() and @stage.obstacle(step) is none
+      :wait => true
+    })
 
   :turn(side) = @phase() else return false
   match move {
@@ -86,6 +91,8 @@ pub fn Play.is_legal(self, move: Move) -> Bool {
 
 // Every legal move. There's always one while a scene is on, since a side may wait.
 pub fn Play.moves(self) -> List<Move> {
+  claim every move: Move { result.has(move) == @is_legal(move) }
+
   :turn(side) = @phase() else return []
   var moves = @stage.steps(side).map(step => Move.step(step))
   moves.push(:wait)

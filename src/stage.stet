@@ -165,11 +165,25 @@ pub spec fn is_fair_step(before: Stage, after: Stage, step: Step) -> Bool {
 
 // Every step that a side could take if it were its turn.
 pub fn Stage.steps(self, side: Side) -> List<Step> {
+  claim every step: Step {
+    result.has(step) == (owner(step.body) == side and @obstacle(step) is none)
+  }
+
   var steps = List<Step>()
   for body, place in @squares {
+    invariant every step: Step {
+      steps.has(step) == (step.body < body and owner(step.body) == side and @obstacle(step) is none)
+    }
+
     from = place else continue
     if owner(body) != side { continue }
-    for to in gait(body).destinations(from) {
+    destinations = gait(body).destinations(from)
+    for done, to in destinations {
+      invariant every step: Step {
+        is_done = step.body < body or (step.body == body and destinations[..done].has(step.to))
+        steps.has(step) == (is_done and owner(step.body) == side and @obstacle(step) is none)
+      }
+
       step = Step { body, to }
       if @obstacle(step) is none { steps.push(step) }
     }
