@@ -4,6 +4,8 @@ import ./grid { Gait }
 pub type Side = you | rival
 
 pub fn Side.other(self) -> Side {
+  claim result != self
+
   if self == :you { :rival } else { :you }
 }
 
@@ -39,6 +41,8 @@ pub const body_count = 2 * troupe_size
 pub type Body = Int where 0 <= it < body_count
 
 pub fn owner(body: Body) -> Side {
+  claim (result == :you) == (body <= 4)
+
   if body < troupe_size { :you } else { :rival }
 }
 

@@ -67,8 +67,19 @@ pub fn Stage.occupant(self, square: Square) -> Body? {
 
 // The bodies in a side's prop box, which are the ones that it has captured.
 pub fn Stage.boxed(self, side: Side) -> List<Body> {
+  claim every body in 0..body_count {
+    result.count_of(body) == if @squares[body] is none and owner(body) != side { 1 } else { 0 }
+  }
+
+  claim result.size == @captures(side)
+
   var bodies = List<Body>()
   for body, place in @squares {
+    invariant every other in 0..body_count {
+      is_listed = other < body and @squares[other] is none and owner(other) != side
+      bodies.count_of(other) == if is_listed { 1 } else { 0 }
+    }
+
     if place is none and owner(body) != side { bodies.push(body) }
   }
 
@@ -78,6 +89,26 @@ pub fn Stage.boxed(self, side: Side) -> List<Body> {
 pub fn Stage.captures(self, side: Side) -> Int {
   enemies = if side == :you { @squares[troupe_size..] } else { @squares[..troupe_size] }
   enemies.count(place => place is none)
+}
+
+// Whoever looks at the squares and in both boxes finds each body once.
+pub proof fn each_body_is_in_one_place(stage: Stage, body: Body) {
+  claim every square: Square {
+    (stage.occupant(square) == body) == (stage.squares[body] == square)
+  }
+
+  claim stage.boxed(:you).count_of(body) + stage.boxed(:rival).count_of(body)
+    == if stage.squares[body] is none { 1 } else { 0 }
+}
+
+// Each head is on one body, so it's found once too.
+pub proof fn each_head_is_on_one_body(stage: Stage, head: Head) {
+  claim any body in 0..body_count { stage.heads[body] == head }
+  claim every a in 0..body_count {
+    every b in 0..body_count {
+      if stage.heads[a] == head and stage.heads[b] == head { a == b }
+    }
+  }
 }
 
 // Whether a body could get to a square, whoever stands there. Heads play no part in this.
@@ -137,6 +168,12 @@ pub fn Stage.take_step(edit self, step: Step) -> Body? {
   require @obstacle(step) is none
   claim is_fair_step(old self, self, step)
   claim result == (old self).occupant(step.to)
+
+  // The captor's box gains the captured puppet, and the boxes change in no other way.
+  claim every side: Side, body: Body {
+    @boxed(side).has(body)
+      == ((old self).boxed(side).has(body) or (result == body and side == owner(step.body)))
+  }
 
   captured = @occupant(step.to)
   if captured is some(body) { @squares[body] = none }
@@ -237,6 +274,8 @@ pub fn Stage.threats(self, side: Side) -> List<Clash> {
 
 // The side that may move a body's head: its owner while it's on stage, and then its captor.
 pub fn Stage.holder(self, body: Body) -> Side {
+  claim if @squares[body] is none { @boxed(result).has(body) } else { result == owner(body) }
+
   if @squares[body] is none { owner(body).other() } else { owner(body) }
 }
 
