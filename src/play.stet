@@ -29,6 +29,11 @@ pub table spotlight(scene: Scene) -> Square {
   6..=7 => 13  // d3
 }
 
+claim every scene: Scene {
+  grid.rank(spotlight(scene)) == 2
+    and grid.file(spotlight(scene)) == if scene <= 3 { 2 } else if scene <= 5 { 1 } else { 3 }
+}
+
 pub type Move = step(Step) | wait
 pub type Ending = rout(Side) | more_applause(Side) | draw
 pub type Phase = turn(Side) | curtain | over(Ending)
@@ -43,7 +48,13 @@ pub type Play {
 }
   claim scene_end(@scene) - scene_length(@scene) <= @moves_made <= scene_end(@scene)
 
-pub fn Play.new(stage: Stage, opener: Side) -> Play { Play { stage, opener } }
+pub fn Play.new(stage: Stage, opener: Side) -> Play {
+  claim result.stage == stage and result.mover() == opener
+  claim result.scene == 1 and result.moves_made == 0
+  claim every side: Side { result.applause(side) == 2 * stage.captures(side) }
+
+  Play { stage, opener }
+}
 
 // The side that makes the next move, even if the curtain has to rise first.
 pub fn Play.mover(self) -> Side {
@@ -57,8 +68,22 @@ pub fn Play.applause(self, side: Side) -> Int {
   spotlights + applause_per_capture * @stage.captures(side)
 }
 
+// The first scene has two moves, and each of the others has five.
+pub spec fn Play.is_scene_played_out(self) -> Bool { @moves_made == 2 + 5 * (@scene - 1) }
+
 pub fn Play.phase(self) -> Phase {
   claim if @moves_made >= 32 { result is :over(_) }
+
+  // The numbers here are the README's and not the constants above, so a slip in those shows up.
+  spec has_rout = @stage.captures(:you) >= 3 or @stage.captures(:rival) >= 3
+  claim (result is :over(_)) == (has_rout or @moves_made == 32)
+  claim match result {
+    :turn(side) => side == @mover() and not @is_scene_played_out()
+    :curtain => @is_scene_played_out()
+    :over(:rout(winner)) => @stage.captures(winner) >= 3
+    :over(:more_applause(winner)) => not has_rout and @applause(winner) > @applause(winner.other())
+    :over(:draw) => not has_rout and @applause(:you) == @applause(:rival)
+  }
 
   if @stage.captures(:you) >= captures_to_win { return :over(:rout(:you)) }
   if @stage.captures(:rival) >= captures_to_win { return :over(:rout(:rival)) }
@@ -110,11 +135,30 @@ pub fn Play.make_move(edit self, move: Move) {
     :wait => @stage == old @stage
   }
 
+  claim @scene == old @scene and @mover() != (old self).mover()
+  claim every side: Side {
+    @applause(side) == (old self).applause(side) + applause_earned(side, old self, move, self)
+  }
+
+  // Nobody is routed by their own move, so both sides can't have three captures.
+  claim @stage.captures(@mover()) < 3
+
   if move is :step(step) { _ = @stage.take_step(step) }
   @moves_made += 1
   if @moves_left_in_scene() == 0 and @side_in_spotlight() is some(side) {
     if side == :you { @your_spotlights += 1 } else { @rival_spotlights += 1 }
   }
+}
+
+// A capture earns 2, and a puppet that stands in the spotlight as a scene ends earns 1.
+pub spec fn applause_earned(side: Side, before: Play, move: Move, after: Play) -> Int {
+  has_captured =
+    side == before.mover() and move is :step(step) and before.stage.occupant(step.to) is not none
+  is_lit = any body in 0..body_count {
+    owner(body) == side and after.stage.squares[body] == spotlight(after.scene)
+  }
+
+  (if has_captured { 2 } else { 0 }) + (if after.is_scene_played_out() and is_lit { 1 } else { 0 })
 }
 
 // Makes both sides' swaps, and begins the next scene.
@@ -124,6 +168,8 @@ pub fn Play.raise_curtain(edit self, yours: [Swap], rivals: [Swap]) {
   proved require rivals.all(swap => @stage.may_swap(:rival, swap))
   claim @scene == old @scene + 1 and @moves_made == old @moves_made
   claim @stage.squares == old @stage.squares
+  claim @phase() == :turn((old self).mover())
+  claim every side: Side { @applause(side) == (old self).applause(side) }
 
   // Each side's heads come from its own stock, by its own swaps alone.
   claim every body in 0..body_count {

@@ -39,6 +39,22 @@ test "the spotlight earns applause only as the curtain falls" {
   expect play.applause(:you) == 1 and play.applause(:rival) == 0
 }
 
+test "the spotlight is on c3 for three scenes, and then on b3 and d3 for two each" {
+  (square, scenes) = each(("c3", "1 2 3"), ("b3", "4 5"), ("d3", "6 7"))
+  stage = stage_of(
+    "wolf@a1 fool@{square} king@c1 granny@d1 devil@e1",
+    "wolf@a5 fool@b5 king@c5 granny@d5 devil@e5",
+  )
+  var play = Play.new(stage, :you), applauded = List<Text>()
+  for scene in 1..=7 {
+    before = play.applause(:you)
+    wait_until(edit play, 5 * scene - 3)
+    if play.applause(:you) > before { applauded.push("{scene}") }
+  }
+
+  expect applauded.join(" ") == scenes
+}
+
 test "the side with more applause wins after the last scene" {
   side = each(Side.all)
   var play = Play.new(Stage.opening(), side)

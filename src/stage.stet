@@ -175,6 +175,11 @@ pub fn Stage.take_step(edit self, step: Step) -> Body? {
       == ((old self).boxed(side).has(body) or (result == body and side == owner(step.body)))
   }
 
+  claim every side: Side {
+    gained = if result is not none and side == owner(step.body) { 1 } else { 0 }
+    @captures(side) == (old self).captures(side) + gained
+  }
+
   captured = @occupant(step.to)
   if captured is some(body) { @squares[body] = none }
   @squares[step.body] = step.to
