@@ -15,6 +15,7 @@ pub fn choose_swaps(play: Play, side: Side, breadth: Int, depth: Int, edit rng: 
   require breadth >= 1
   proved require play.phase() is :curtain
   claim result.all(swap => play.stage.may_swap(side, swap))
+  claim terminates
 
   own = candidates(play.stage, side, breadth, edit rng)
   guesses = candidates(play.stage, side.other(), breadth, edit rng)

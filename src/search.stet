@@ -17,6 +17,8 @@ const puppet_worth = 100
 // Picks at random among the moves that look best `depth` moves ahead.
 pub fn best_move(play: Play, depth: Int, edit rng: Rng) -> Move {
   require play.phase() is :turn(_), depth >= 1
+  claim play.is_legal(result)
+  claim terminates
 
   var moves = play.moves()
   rng.shuffle(edit moves)
@@ -40,6 +42,8 @@ pub fn worth(play: Play, side: Side, depth: Int) -> Int {
 
 // Scores the play for its mover. A score that isn't between `low` and `high` is only a bound.
 fn search(play: Play, depth: Int, low: Int, high: Int) -> Int {
+  decreases (32 - play.moves_made, 1)
+
   if depth == 0 or play.phase() is not :turn(_) { return estimate(play) }
   var best = -infinity
   for move in play.moves() {
@@ -51,6 +55,9 @@ fn search(play: Play, depth: Int, low: Int, high: Int) -> Int {
 }
 
 fn score_move(play: Play, move: Move, depth: Int, low: Int, high: Int) -> Int {
+  proved require play.is_legal(move)
+  decreases (32 - play.moves_made, 0)
+
   var next = copy play
 
   // allow(slow-guard): the check is a pass over ten bodies, and it keeps the search to the rules.
