@@ -29,6 +29,7 @@ pub fn Interval.begin(play: Play, level: Level, edit rng: Rng) -> Interval {
 
 pub fn Interval.swap(edit self, swap: Swap) {
   require @play.stage.may_swap(:you, swap)
+  proved require @play.stage.may_swap(:you, swap)
   claim @yours == old @yours + [swap]
 
   @yours.push(swap)

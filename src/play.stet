@@ -129,6 +129,9 @@ pub fn Play.side_in_spotlight(self) -> Side? { @stage.occupant(spotlight(@scene)
 
 pub fn Play.make_move(edit self, move: Move) {
   require @is_legal(move)
+
+  // An illegal move would stop the program, so no caller may try one.
+  proved require @is_legal(move)
   claim @moves_made == old @moves_made + 1
   claim match move {
     :step(step) => owner(step.body) == (old self).mover() and is_fair_step(old @stage, @stage, step)

@@ -18,15 +18,20 @@ pub type Session {
   level: Level,
   rng: Rng,
   state: State,
-  pub readonly record: List<Text> = ["Scene 1"],
+  pub readonly record: List<Text>,
   has_quit: Bool = false,
+}
+  claim is_up_to_you(@state)
+
+// The play is never left waiting for the rival, or for a curtain that hasn't fallen.
+spec fn is_up_to_you(state: State) -> Bool {
+  if state is :on_stage(play) { play.phase() is :turn(:you) | :over(_) } else { true }
 }
 
 pub fn Session.new(level: Level, opener: Side, seed: Int) -> Session {
-  play = Play.new(Stage.opening(), opener)
-  var session = Session { level, rng: random.new(seed), state: :on_stage(play) }
-  session.give_rival_its_turn(play)
-  session
+  var rng = random.new(seed), lines: List<Text> = ["Scene 1"]
+  state = give_rival_its_turn(Play.new(Stage.opening(), opener), level, edit rng, edit lines)
+  Session { level, rng, state, record: lines }
 }
 
 pub fn Session.is_over(self) -> Bool {
@@ -34,6 +39,8 @@ pub fn Session.is_over(self) -> Bool {
 }
 
 pub fn Session.respond(edit self, line: Str) -> List<Text> {
+  proved require not @is_over()
+
   if line.is_blank() { return [@prompt()] }
   command =
     command.parse(line) else return ["That isn't a command. Type help for the list.", @prompt()]
@@ -41,6 +48,8 @@ pub fn Session.respond(edit self, line: Str) -> List<Text> {
 }
 
 fn Session.obey(edit self, command: Command) -> List<Text> {
+  proved require not @is_over()
+
   // A command that's refused changes nothing, not even the rival's luck.
   claim if fails { identical(self, old self) }
 
@@ -95,31 +104,38 @@ fn Session.interval(self) -> Interval {
 }
 
 fn Session.take_your_turn(edit self, play: Play, move: Move) {
-  @give_rival_its_turn(@perform(play, move))
+  proved require play.is_legal(move)
+
+  next = perform(play, move, edit @record)
+  @state = give_rival_its_turn(next, @level, edit @rng, edit @record)
 }
 
-// Carries on from `play` until the player is needed.
-fn Session.give_rival_its_turn(edit self, play: Play) {
+// Carries on from `play` until the player is needed, and adds what happens to the record's lines.
+fn give_rival_its_turn(play: Play, level: Level, edit rng: Rng, edit lines: List<Text>) -> State {
+  claim is_up_to_you(result)
+
   latest = if play.phase() == :turn(:rival) {
-    @perform(play, search.best_move(play, @level.move_depth, edit @rng))
+    perform(play, search.best_move(play, level.move_depth, edit rng), edit lines)
   } else {
     play
   }
 
-  @state = if latest.phase() is :curtain {
-    :behind_curtain(Interval.begin(latest, @level, edit @rng))
+  if latest.phase() is :curtain {
+    :behind_curtain(Interval.begin(latest, level, edit rng))
   } else {
     :on_stage(latest)
   }
 }
 
 // Records a move, and returns the play after it.
-fn Session.perform(edit self, play: Play, move: Move) -> Play {
+fn perform(play: Play, move: Move, edit lines: List<Text>) -> Play {
+  proved require play.is_legal(move)
+
   var next = copy play
 
   // allow(slow-guard): every move that's really played should be checked against the rules.
   next.make_move(move)
-  @record += record.move_lines(play, move, next)
+  lines += record.move_lines(play, move, next)
   next
 }
 
@@ -132,7 +148,7 @@ fn Session.rehearse(edit self, take interval: Interval) -> List<Text> {
 fn Session.raise_curtain(edit self, interval: Interval) {
   next = interval.finish()
   @record += record.scene_lines(interval.play.stage, next)
-  @give_rival_its_turn(next)
+  @state = give_rival_its_turn(next, @level, edit @rng, edit @record)
 }
 
 // The news goes below the picture, where a short terminal still shows it.
