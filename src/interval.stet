@@ -52,9 +52,14 @@ pub fn Interval.finish(self) -> Play {
   next
 }
 
+// The same curtain with the same swaps sealed, though yours may differ.
+pub spec fn Interval.has_same_seal(self, other: Interval) -> Bool {
+  @play == other.play and @rivals == other.rivals
+}
+
 // The rival's heads come out the same whatever swaps you make.
 pub proof fn rival_ignores_your_swaps(one: Interval, another: Interval) {
-  require one.play == another.play and one.rivals == another.rivals
+  require one.has_same_seal(another)
 
   claim every body in 0..body_count {
     if one.play.stage.holder(body) == :rival {

@@ -22,10 +22,27 @@ pub type Session {
   has_quit: Bool = false,
 }
   claim is_up_to_you(@state)
+  claim every method { may_follow(old @state, @state) }
 
 // The play is never left waiting for the rival, or for a curtain that hasn't fallen.
 spec fn is_up_to_you(state: State) -> Bool {
   if state is :on_stage(play) { play.phase() is :turn(:you) | :over(_) } else { true }
+}
+
+// Heads change only as the curtain rises, and then by the swaps that were sealed as it fell. It can
+// fall only after a move, and no move is taken back, so the rival gets one seal for each curtain.
+spec fn may_follow(before: State, after: State) -> Bool {
+  match (before, after) {
+    (:on_stage(was), :on_stage(now)) => now == was or is_later_in_scene(was, now)
+    (:on_stage(was), :behind_curtain(now)) => is_later_in_scene(was, now.play)
+    (:behind_curtain(was), :behind_curtain(now)) => now.has_same_seal(was)
+    (:behind_curtain(was), :on_stage(now)) =>
+      now == was.finish() or is_later_in_scene(was.finish(), now)
+  }
+}
+
+spec fn is_later_in_scene(was: Play, now: Play) -> Bool {
+  now.scene == was.scene and now.moves_made > was.moves_made and now.stage.heads == was.stage.heads
 }
 
 pub fn Session.new(level: Level, opener: Side, seed: Int) -> Session {
@@ -52,6 +69,12 @@ fn Session.obey(edit self, command: Command) -> List<Text> {
 
   // A command that's refused changes nothing, not even the rival's luck.
   claim if fails { identical(self, old self) }
+
+  // The rival isn't even asked for swaps while the curtain is down, and only you can raise it.
+  claim Interval.begin.calls.size <= 1
+  claim if old @state is :behind_curtain(_) {
+    Interval.begin never called and (@state is :on_stage(_)) == (command is :ready)
+  }
 
   known = @record.size
   match command {
@@ -104,7 +127,7 @@ fn Session.interval(self) -> Interval {
 }
 
 fn Session.take_your_turn(edit self, play: Play, move: Move) {
-  proved require play.is_legal(move)
+  proved require @state == :on_stage(play) and play.is_legal(move)
 
   next = perform(play, move, edit @record)
   @state = give_rival_its_turn(next, @level, edit @rng, edit @record)
@@ -140,12 +163,16 @@ fn perform(play: Play, move: Move, edit lines: List<Text>) -> Play {
 }
 
 fn Session.rehearse(edit self, take interval: Interval) -> List<Text> {
+  proved require @state is :behind_curtain(current) and interval.has_same_seal(current)
+
   heads = view.your_heads(interval.preview().stage)
   @state = :behind_curtain(interval)
   [heads, @prompt()]
 }
 
 fn Session.raise_curtain(edit self, interval: Interval) {
+  proved require @state == :behind_curtain(interval)
+
   next = interval.finish()
   @record += record.scene_lines(interval.play.stage, next)
   @state = give_rival_its_turn(next, @level, edit @rng, edit @record)
