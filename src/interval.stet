@@ -68,9 +68,14 @@ pub proof fn rival_ignores_your_swaps(one: Interval, another: Interval) {
   }
 }
 
+// The same curtain with the same swaps of yours, though the rival's may differ.
+pub spec fn Interval.looks_like(self, other: Interval) -> Bool {
+  @play == other.play and @yours == other.yours
+}
+
 // What you're shown is the same whatever swaps the rival has made.
 pub proof fn preview_hides_the_rivals_swaps(one: Interval, another: Interval) {
-  require one.play == another.play and one.yours == another.yours
+  require one.looks_like(another)
 
   claim one.preview() == another.preview()
 }

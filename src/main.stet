@@ -1,10 +1,16 @@
 // Heads Will Swap, a capture game that's played a line at a time.
 import cli
 import io
+import ./casting
 import ./guide
+import ./interval
 import ./level { Level }
 import ./session { Session }
 import ./view
+
+// The rival's swaps are chosen only to be sealed, and are read only to raise the curtain.
+claim never uses casting.choose_swaps except [interval.Interval.begin]
+claim never uses interval.Interval.finish except [session.Session.respond]
 
 // Plays Heads Will Swap against the computer.
 data Options {

@@ -40,6 +40,22 @@ test "nothing is read after quit, and the seed is shown only then" with scenario
   })
 }
 
+// What's printed before the final record, which names the seed.
+fn conversation(seed: Int, input: Str) -> Text {
+  result = run_command("--seed {seed}", input: input)
+  result.stdout.cut_text("Record of the play").0 + result.stderr
+}
+
+test "seeds that differ only in the rival's swaps print the same until ready" with scenarios {
+  with_game(() => {
+    // With every seed, the rival answers `wait` by sliding into the spotlight.
+    input = "wait\nswap a1 c3\nswap king fool\nmoves\nrecord\nstage\nreset\ndance\n"
+    seed = each(1..=3)
+    expect conversation(seed, input) == conversation(0, input)
+    expect conversation(seed, input + "ready\n") != conversation(0, input + "ready\n")
+  })
+}
+
 test "bytes that aren't text are refused like any other mistake" with scenarios {
   with_game(() => {
     result = run_command("", input: concat([[u8(0xff), 0, 27], "\r\nb1 b2\r\n"]))

@@ -1,4 +1,6 @@
 // One play against the computer. It takes the player's lines, and returns the lines to print.
+part secrecy
+
 import random { Rng }
 import ./command { Command, Topic }
 import ./guide
@@ -57,6 +59,10 @@ pub fn Session.is_over(self) -> Bool {
 
 pub fn Session.respond(edit self, line: Str) -> List<Text> {
   proved require not @is_over()
+  claim never uses Interval.finish except [Session.obey]
+  claim if old @state is :behind_curtain(_) {
+    (@state is :on_stage(_)) == (command.parse(line) == :ready and not line.is_blank())
+  }
 
   if line.is_blank() { return [@prompt()] }
   command =
@@ -70,11 +76,13 @@ fn Session.obey(edit self, command: Command) -> List<Text> {
   // A command that's refused changes nothing, not even the rival's luck.
   claim if fails { identical(self, old self) }
 
-  // The rival isn't even asked for swaps while the curtain is down, and only you can raise it.
+  // The rival isn't even asked for swaps while the curtain is down.
   claim Interval.begin.calls.size <= 1
-  claim if old @state is :behind_curtain(_) {
-    Interval.begin never called and (@state is :on_stage(_)) == (command is :ready)
-  }
+  claim if old @state is :behind_curtain(_) { Interval.begin never called }
+
+  // Only you can raise the curtain, and the sealed swaps aren't read until you do.
+  claim before Interval.finish(_) { command is :ready }
+  claim if old @state is :behind_curtain(_) { (@state is :on_stage(_)) == (command is :ready) }
 
   known = @record.size
   match command {

@@ -86,6 +86,44 @@ fn random_line(edit rng: Rng) -> Text {
   }
 }
 
+// Every kind of command but `ready`, with every head's name, and some lines that aren't commands.
+fn lines_behind_the_curtain(stage: Stage) -> List<Text> {
+  topics: List<Text> = ["stage", "moves", "record", "rules", "help"]
+  var lines = topics + ["", "dance", "wait", "b1 b2"]
+  squares = stage.squares.filter_map(place => place.map(grid.name))
+  heads = squares + props.Face.all.map(face => Text(face.name))
+  for at, head in heads {
+    lines += ["swap {head} {heads[(at + 1) % heads.size]}", "swap king {head}"]
+  }
+
+  lines + topics + ["reset", "stage", "quit"]
+}
+
+test "nothing that's printed behind any curtain depends on the rival's swaps" {
+  seed = each(0..4)
+  var session = Session.new(:easy, Side.all[seed % 2], seed), rng = random.new(seed), secrets = 0
+  while not session.is_over() {
+    :behind_curtain(sealed) = session.state else {
+      _ = session.respond(random_line(edit rng))
+      continue
+    }
+
+    resealed = Interval.begin(sealed.play, :normal, edit rng)
+    if resealed.finish() != sealed.finish() { secrets += 1 }
+    var one = copy session
+    var another = Session { ..session, level: :normal, rng, state: :behind_curtain(resealed) }
+    expect one.screen(news: []) == another.screen(news: [])
+    for line in lines_behind_the_curtain(sealed.play.stage) {
+      expect one.respond(line) == another.respond(line)
+    }
+
+    expect one.record == another.record
+    _ = session.respond("ready")
+  }
+
+  expect secrets >= 2
+}
+
 test "whatever is typed, the play ends, and heads change only as the curtain rises" {
   seed = each(0..20)
   var session = Session.new(:easy, Side.all[seed % 2], seed), rng = random.new(seed)
