@@ -84,6 +84,11 @@ fn Session.obey(edit self, command: Command) -> List<Text> {
   claim before Interval.finish(_) { command is :ready }
   claim if old @state is :behind_curtain(_) { (@state is :on_stage(_)) == (command is :ready) }
 
+  // Whenever the stage may have changed, or you ask for it, you're shown it as it is now.
+  claim if succeeds and command is :step(_, _) | :wait | :ready | :show(:stage) {
+    (old @record).size <= @record.size and result == @screen(news: @record[(old @record).size..])
+  }
+
   known = @record.size
   match command {
     :step(from, to) => {
@@ -198,6 +203,32 @@ pub fn Session.screen(self, news: [Text]) -> List<Text> {
   if not news.is_empty() { lines += [""] + news }
   if not @is_over() { lines += ["", @status()] + dangers + [@prompt()] }
   lines
+}
+
+// The picture and the threats are of the play in progress, or of its preview behind the curtain.
+// These claims aren't on `screen` itself, where they would hide its code from the proofs of
+// secrecy.
+pub proof fn screen_shows_the_play(session: Session, news: [Text]) {
+  claim match session.state {
+    :on_stage(play) => shows(session.screen(news), view.picture(play))
+    :behind_curtain(interval) => shows(session.screen(news), view.picture(interval.preview()))
+  }
+
+  claim session.is_over() or match session.state {
+    :on_stage(play) => warns_of(session.screen(news), view.threats(play.stage))
+    :behind_curtain(interval) =>
+      warns_of(session.screen(news), view.exposure(interval.preview().stage))
+  }
+}
+
+// The picture comes first, after a blank line.
+spec fn shows(screen: [Text], picture: [Text]) -> Bool {
+  picture.size < screen.size and screen[1..picture.size + 1] == picture
+}
+
+// The dangers come last, before the prompt.
+spec fn warns_of(screen: [Text], dangers: [Text]) -> Bool {
+  dangers.size < screen.size and screen[screen.size - 1 - dangers.size..screen.size - 1] == dangers
 }
 
 fn Session.status(self) -> Text {

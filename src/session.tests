@@ -1,3 +1,4 @@
+import ./audience
 import ./grid
 import ./props
 
@@ -136,6 +137,66 @@ test "whatever is typed, the play ends, and heads change only as the curtain ris
   }
 
   expect session.record[session.record.size - 1].ends_with(view.score(session.play()))
+}
+
+// A line that's accepted and prints the stage. Behind the curtain, it comes after a few swaps.
+fn next_screen(edit session: Session, edit rng: Rng) -> List<Text> {
+  :on_stage(play) = session.state else {
+    if rng.below(2) == 0 { return session.respond("ready") }
+    faces = rng.sample(props.Face.all, 2)
+    _ = session.respond("swap {faces[0].name} {faces[1].name}")
+    return session.respond("stage")
+  }
+
+  some(:step(step)) = rng.choice(play.moves()) else return session.respond("wait")
+  from = play.stage.squares[step.body] else panic("it's on stage")
+  session.respond("{grid.name(from)} {grid.name(step.to)}")
+}
+
+// The puppets that ought to be in a stage's picture, from a1 to e5.
+fn puppets_on(stage: Stage) -> List<audience.Puppet> {
+  List.filled_by(grid.square_count, square => square).filter_map(square => {
+    body = try stage.squares.find(square)
+    words = [stage.heads[body].face.name, props.gait(body).name].map(word => {
+      if body < 5 { word.upper_ascii() } else { Text(word) }
+    })
+
+    audience.Puppet { face: words[0], gait: words[1], file: square % 5, rank: square / 5 }
+  })
+}
+
+test "each screen has the play in progress, and the threats that its picture implies" {
+  var your_threats = 0, rival_threats = 0, exposures = 0
+  for seed in 0..20 {
+    var session = Session.new(:easy, Side.all[seed % 2], seed), rng = random.new(seed)
+    var screen = session.screen(news: [])
+    while not session.is_over() {
+      match session.state {
+        :on_stage(play) => {
+          expect audience.puppets(screen) == puppets_on(play.stage)
+          expect audience.listed(screen, "You threaten") == audience.captures(screen, yours: true)
+          expect audience.listed(screen, "Rival threatens")
+            == audience.captures(screen, yours: false)
+          your_threats += audience.captures(screen, yours: true).size
+          rival_threats += audience.captures(screen, yours: false).size
+        }
+        :behind_curtain(interval) => {
+          expect audience.puppets(screen) == puppets_on(interval.preview().stage)
+          expect audience.listed(screen, "In your reach") == audience.in_reach(screen, yours: true)
+          expect audience.listed(screen, "In the rival's reach")
+            == audience.in_reach(screen, yours: false)
+          exposures += audience.in_reach(screen, yours: false).size
+        }
+      }
+
+      screen = next_screen(edit session, edit rng)
+    }
+
+    expect audience.puppets(screen) == puppets_on(session.play().stage)
+  }
+
+  // Plays in which nothing was ever in danger would show nothing.
+  expect your_threats >= 20 and rival_threats >= 20 and exposures >= 20
 }
 
 fn Session.play(self) -> Play {

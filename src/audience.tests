@@ -1,0 +1,68 @@
+// What someone who only reads the screen can work out. It uses none of the game's code.
+
+// The words are as they're printed, so yours are in capitals.
+pub data Puppet { face: Text, gait: Text, file: Int, rank: Int }
+
+fn Puppet.is_yours(self) -> Bool { @face == @face.upper_ascii() }
+
+fn Puppet.name(self) -> Text { "{@face} {"abcde"[@file..@file + 1]}{@rank + 1}" }
+
+// The puppets in the picture, from a1 to e5.
+pub fn puppets(screen: [Text]) -> List<Puppet> {
+  var found = List<Puppet>()
+  for rank in 0..5 {
+    row = screen.find_where(line => line.starts_with("{rank + 1} |")) else panic("no such rank")
+    for file in 0..5 {
+      face = screen[row][4 + 9 * file..10 + 9 * file].trim()
+      gait = screen[row + 1][4 + 9 * file..10 + 9 * file].trim()
+      if not face.is_empty() { found.push(Puppet { face, gait, file, rank }) }
+    }
+  }
+
+  found
+}
+
+fn reaches(cast: [Puppet], attacker: Puppet, target: Puppet) -> Bool {
+  right = target.file - attacker.file
+  up = target.rank - attacker.rank
+  match attacker.gait.lower_ascii() {
+    "walks" => right * right + up * up <= 2
+    "hops" => right * right + up * up == 5
+    else => right * up == 0 and not cast.any(other => {
+      distance = (other.file - attacker.file).abs() + (other.rank - attacker.rank).abs()
+      rest = (target.file - other.file).abs() + (target.rank - other.rank).abs()
+      distance > 0 and rest > 0 and distance + rest == right.abs() + up.abs()
+    })
+  }
+}
+
+fn beats(attacker: Puppet, target: Puppet) -> Bool {
+  after = "king wolf granny fool devil king wolf".cut_text(attacker.face.lower_ascii()).1
+  (after else panic("no such face")).words().list()[..2].has(target.face.lower_ascii())
+}
+
+// Such as "FOOL a2 > king b3", for each enemy in reach that `counts`.
+fn pairs(screen: [Text], yours: Bool, counts: fn(Puppet, Puppet) -> Bool) -> List<Text> {
+  cast = puppets(screen)
+  var found = List<Text>()
+  for attacker in cast.filter(puppet => puppet.is_yours() == yours) {
+    for target in cast.filter(puppet => puppet.is_yours() != yours) {
+      if reaches(cast, attacker, target) and counts(attacker, target) {
+        found.push("{attacker.name()} > {target.name()}")
+      }
+    }
+  }
+
+  found.sorted()
+}
+
+pub fn captures(screen: [Text], yours: Bool) -> List<Text> { pairs(screen, yours, beats) }
+
+pub fn in_reach(screen: [Text], yours: Bool) -> List<Text> { pairs(screen, yours, (_, _) => true) }
+
+// The items of the one line that has this title, sorted.
+pub fn listed(screen: [Text], title: Str) -> List<Text> {
+  [items] = screen.filter_map(line => line.strip_prefix("{title}: ").map(rest => Text(rest)))
+    else panic("expected one such line")
+  if items == "nothing" { [] } else { items.split_text(", ").map(item => Text(item)).sorted() }
+}
