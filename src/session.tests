@@ -199,6 +199,58 @@ test "each screen has the play in progress, and the threats that its picture imp
   expect your_threats >= 20 and rival_threats >= 20 and exposures >= 20
 }
 
+test "the status line counts the scenes and moves, and says who leads the next scene" {
+  (opener, statuses) = each(
+    (
+      Side.you,
+      [
+        "Scene 1 of 7, move 1 of 2.",
+        "The rival has sealed its swaps. You lead scene 2.",
+        "Scene 2 of 7, move 1 of 5.",
+        "Scene 2 of 7, move 3 of 5.",
+        "Scene 2 of 7, move 5 of 5.",
+        "The rival has sealed its swaps. It leads scene 3.",
+      ],
+    ),
+    (
+      Side.rival,
+      [
+        "Scene 1 of 7, move 2 of 2.",
+        "The rival has sealed its swaps. It leads scene 2.",
+        "Scene 2 of 7, move 2 of 5.",
+        "Scene 2 of 7, move 4 of 5.",
+        "The rival has sealed its swaps. You lead scene 3.",
+        "Scene 3 of 7, move 1 of 5.",
+      ],
+    ),
+  )
+  var session = Session.new(:easy, opener, 1)
+  for status in statuses {
+    play = session.play()
+    expect session.respond("stage").has("{status} Applause: you 0, rival {play.applause(:rival)}.")
+    _ = session.respond(if session.state is :on_stage(_) { "wait" } else { "ready" })
+  }
+}
+
+test "the side that's said to lead a scene makes its first move" {
+  seed = each(0..6)
+  var session = Session.new(:easy, Side.all[seed % 2], seed), rng = random.new(seed)
+  var promises = List<(Text, Text)>()
+  while not session.is_over() {
+    status =
+      next_screen(edit session, edit rng).first_where(line => line.contains("sealed")) else continue
+    [.., leader, _, _, scene] =
+      status.cut_text(". Applause").0.words().list() else panic("it has words")
+    promises.push(("Scene {scene}", if leader == "You" { "You:" } else { "Rival:" }))
+  }
+
+  expect promises.size >= 2
+  for (heading, mover) in promises {
+    at = session.record.find(heading) else panic("the curtain rose")
+    expect session.record[at + 3].words().get(1) == mover
+  }
+}
+
 fn Session.play(self) -> Play {
   match @state {
     :on_stage(play) => play

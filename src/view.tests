@@ -1,4 +1,4 @@
-import ./helpers { random_stage, stage_of }
+import ./helpers { random_stage, stage_of, wait_until }
 
 fn crossroads() -> Stage {
   stage_of(
@@ -29,6 +29,18 @@ test "the picture has every head and body, the spotlight and the circle" {
     "Rival's box: heads granny, devil; bodies walker, hopper",
     "Your box: heads FOOL; bodies walker",
   ]
+}
+
+test "each scene's picture marks its spotlight, and names it and the next one" {
+  scene = each(1..=7)
+  squares: List<Text> = ["c3", "c3", "c3", "b3", "b3", "d3", "d3"]
+  var play = Play.new(Stage.opening(), :you)
+  wait_until(edit play, 5 * scene - 3)
+  lines = picture(play)
+  file = "abcde".find(squares[scene - 1][0]) else panic("it's a file")
+  expect lines[8].find('*') == 3 + 9 * file and lines[9].find('*') == 3 + 9 * file
+  expect lines[10].ends_with("* Spotlight: {squares[scene - 1]}")
+  expect lines[11].cut_text("Next scene: ").1.map(name => Text(name)) == squares.get(scene)
 }
 
 test "threats are listed for both sides" {
