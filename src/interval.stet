@@ -22,6 +22,9 @@ pub type Interval {
 pub fn Interval.begin(play: Play, level: Level, edit rng: Rng) -> Interval {
   require play.phase() is :curtain
   claim result.play == play and result.yours.is_empty()
+  claim before casting.choose_swaps(_, _, breadth, depth, _) {
+    breadth == level.swap_breadth and depth == level.swap_depth
+  }
 
   rivals = casting.choose_swaps(play, :rival, level.swap_breadth, level.swap_depth, edit rng)
   Interval { play, rivals, yours: [] }

@@ -7,3 +7,12 @@ pub table Level | move_depth: Int | swap_breadth: Int | swap_depth: Int {
   normal        | 2               | 12                | 2
   hard          | 5               | 32                | 3
 }
+
+// A harder level looks further ahead and weighs more arrangements than an easier one.
+claim every easier: Level, harder: Level {
+  if Int(easier) < Int(harder) {
+    easier.move_depth < harder.move_depth
+      and easier.swap_breadth < harder.swap_breadth
+      and easier.swap_depth < harder.swap_depth
+  }
+}

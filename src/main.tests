@@ -1,5 +1,6 @@
 // These tests run the real main on a simulated machine.
 import server/scenarios { run_command }
+import ./props { Side }
 
 fn with_game(scene: fn()) { scenarios.run(main, autostart: false, scene) }
 
@@ -22,6 +23,30 @@ test "a player who does nothing loses, and the same seed gives the same play" wi
     expect result.exit_code == 0 and result.stdout.contains("The rival wins")
     expect run_command("--level easy --second --seed 3", input: idle_player()) == result
     expect run_command("--level easy --second --seed 4", input: idle_player()) != result
+  })
+}
+
+// What a session prints in answer to some lines, with its record at the end.
+fn transcript(level: Level, opener: Side, seed: Int, input: Str) -> Text {
+  var session = Session.new(level, opener, seed), lines: List<Text> = [guide.welcome]
+  lines += session.screen(news: session.record[1..])
+  for line in input.lines() {
+    if not session.is_over() { lines += session.respond(line) }
+  }
+
+  lines += ["", "Record of the play (level {level.name}, seed {seed})"] + session.record
+  lines.flat_map(line => view.wrap(line)).join("\n") + "\n"
+}
+
+test "it prints just what a session with its options answers" with scenarios {
+  with_game(() => {
+    (options, level, opener, input) = each(
+      ("", Level.normal, Side.you, idle_player()),
+      ("--level easy --second", Level.easy, Side.rival, idle_player()),
+      ("--level hard --second", Level.hard, Side.rival, Text("moves\n")),
+    )
+    expect run_command("--seed 5 {options}", input: input).stdout
+      == transcript(level, opener, 5, input)
   })
 }
 

@@ -24,7 +24,7 @@ pub type Session {
   has_quit: Bool = false,
 }
   claim is_up_to_you(@state)
-  claim every method { may_follow(old @state, @state) }
+  claim every method { may_follow(old @state, @state) and @level == old @level }
 
 // The play is never left waiting for the rival, or for a curtain that hasn't fallen.
 spec fn is_up_to_you(state: State) -> Bool {
@@ -48,6 +48,9 @@ spec fn is_later_in_scene(was: Play, now: Play) -> Bool {
 }
 
 pub fn Session.new(level: Level, opener: Side, seed: Int) -> Session {
+  claim result.level == level
+  claim before search.best_move(_, depth, _) { depth == level.move_depth }
+
   var rng = random.new(seed), lines: List<Text> = ["Scene 1"]
   state = give_rival_its_turn(Play.new(Stage.opening(), opener), level, edit rng, edit lines)
   Session { level, rng, state, record: lines }
@@ -75,6 +78,10 @@ fn Session.obey(edit self, command: Command) -> List<Text> {
 
   // A command that's refused changes nothing, not even the rival's luck.
   claim if fails { identical(self, old self) }
+
+  // The rival tries as hard as its level says.
+  claim before search.best_move(_, depth, _) { depth == (old @level).move_depth }
+  claim before Interval.begin(_, level, _) { level == old @level }
 
   // The rival isn't even asked for swaps while the curtain is down.
   claim Interval.begin.calls.size <= 1
