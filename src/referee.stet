@@ -44,10 +44,36 @@ fn your_puppet(stage: Stage, square: Square) -> Body {
 
 pub fn check_swap(stage: Stage, first: HeadName, second: HeadName) -> Swap {
   claim if succeeds { stage.may_swap(:you, result) }
+  claim if succeeds {
+    is_named(stage, result.a, first) and is_named(stage, result.b, second)
+  }
+
+  // Any two of your puppets may swap, and each may take any head from your box.
+  claim if first is :square(square) and is_yours(stage, square) {
+    match second {
+      :square(other) => succeeds == (is_yours(stage, other) and other != square)
+      :face(face) => if stage.boxed(:you).any(body => stage.heads[body].face == face) {
+        succeeds and stage.squares[result.b] is none
+      } else {
+        true
+      }
+    }
+  }
 
   swap = Swap { a: your_head(stage, first), b: your_head(stage, second) }
   if swap.a == swap.b { fail Refusal { message: "Name two different heads." } }
   swap
+}
+
+pub spec fn is_named(stage: Stage, body: Body, name: HeadName) -> Bool {
+  match name {
+    :square(square) => stage.squares[body] == square
+    :face(face) => stage.heads[body].face == face
+  }
+}
+
+pub spec fn is_yours(stage: Stage, square: Square) -> Bool {
+  stage.occupant(square) is some(body) and owner(body) == :you
 }
 
 fn your_head(stage: Stage, name: HeadName) -> Body {
@@ -59,6 +85,18 @@ fn your_head(stage: Stage, name: HeadName) -> Body {
 
 // A head in the box comes first, since it has no square to be named by.
 fn your_face(stage: Stage, face: Face) -> Body {
+  claim if succeeds {
+    stage.holder(result) == :you and stage.heads[result].face == face
+  }
+
+  claim every body in 0..body_count {
+    if stage.squares[body] is none
+        and stage.holder(body) == :you
+        and stage.heads[body].face == face {
+      succeeds and stage.squares[result] is none
+    }
+  }
+
   var worn = List<Body>()
   for body in 0..body_count {
     if stage.holder(body) != :you or stage.heads[body].face != face { continue }

@@ -11,7 +11,7 @@ import ./props { Side }
 import ./record
 import ./referee { Refusal }
 import ./search
-import ./stage { Stage }
+import ./stage { Stage, Step }
 import ./view
 
 type State = on_stage(Play) | behind_curtain(Interval)
@@ -63,6 +63,9 @@ pub fn Session.is_over(self) -> Bool {
 pub fn Session.respond(edit self, line: Str) -> List<Text> {
   proved require not @is_over()
   claim never uses Interval.finish except [Session.obey]
+
+  // A mistyped line costs nothing.
+  claim if command.parse(line) is none | some(:show(_)) { identical(self, old self) }
   claim if old @state is :behind_curtain(_) {
     (@state is :on_stage(_)) == (command.parse(line) == :ready and not line.is_blank())
   }
@@ -78,6 +81,15 @@ fn Session.obey(edit self, command: Command) -> List<Text> {
 
   // A command that's refused changes nothing, not even the rival's luck.
   claim if fails { identical(self, old self) }
+
+  // On your turn you may always wait, and may take any legal step. Then the play has moved on.
+  claim if old @state is :on_stage(_) and command is :wait { succeeds }
+  claim if old @state is :on_stage(play) and command is :step(from, to) {
+    succeeds
+      == (play.stage.occupant(from) is some(body) and play.is_legal(:step(Step { body, to })))
+  }
+
+  claim if succeeds and command is :wait | :step(_, _) { @state != old @state }
 
   // The rival tries as hard as its level says.
   claim before search.best_move(_, depth, _) { depth == (old @level).move_depth }
