@@ -47,6 +47,7 @@ pub type Play {
   rival_spotlights: Size = 0,
 }
   claim scene_end(@scene) - scene_length(@scene) <= @moves_made <= scene_end(@scene)
+  claim @your_spotlights + @rival_spotlights <= @moves_made
 
 pub fn Play.new(stage: Stage, opener: Side) -> Play {
   claim result.stage == stage and result.mover() == opener

@@ -11,6 +11,8 @@ fn side_name(side: Side) -> Str {
 
 // Such as "KING slides c1-c3", for a move that hasn't been made yet.
 pub fn describe_move(stage: Stage, move: Move) -> Text {
+  proved require if move is :step(step) { stage.squares[step.body] is not none }
+
   :step(step) = move else return "wait"
   from = stage.squares[step.body] else panic("only a puppet on stage can move")
   start = "{face_name(stage, step.body)} {gait(step.body).name} {grid.name(from)}"
@@ -41,6 +43,8 @@ table describe_ending(ending: Ending) -> Str {
 
 // The lines for a move, and for the curtain or the ending that it brought about.
 pub fn move_lines(before: Play, move: Move, after: Play) -> List<Text> {
+  proved require before.is_legal(move)
+
   number = "{after.moves_made}".pad_start(3)
   mover = "{side_name(before.mover())}:".pad_end(6)
   var lines: List<Text> = ["{number}. {mover} {describe_move(before.stage, move)}"]

@@ -9,7 +9,7 @@ import ./stage { Stage }
 // Scores are in hundredths of a point of applause.
 const point = 100
 const win = 10_000
-const infinity = 2 * win
+pub const infinity = 2 * win
 
 // A capture is worth more than its applause: the enemy is a puppet short, and nearer to a rout.
 const puppet_worth = 100
@@ -36,12 +36,17 @@ pub fn best_move(play: Play, depth: Int, edit rng: Rng) -> Move {
 
 // How good the play is for a side, if both sides make their best moves for `depth` more.
 pub fn worth(play: Play, side: Side, depth: Int) -> Int {
+  proved require depth >= 0
+  claim -infinity <= result <= infinity
+
   score = search(play, depth, -infinity, infinity)
   if side == play.mover() { score } else { -score }
 }
 
 // Scores the play for its mover. A score that isn't between `low` and `high` is only a bound.
 fn search(play: Play, depth: Int, low: Int, high: Int) -> Int {
+  proved require depth >= 0 and -infinity <= low <= infinity and -infinity <= high <= infinity
+  claim -infinity <= result <= infinity
   decreases (32 - play.moves_made, 1)
 
   if depth == 0 or play.phase() is not :turn(_) { return estimate(play) }
@@ -56,6 +61,8 @@ fn search(play: Play, depth: Int, low: Int, high: Int) -> Int {
 
 fn score_move(play: Play, move: Move, depth: Int, low: Int, high: Int) -> Int {
   proved require play.is_legal(move)
+  proved require depth >= 1 and -infinity <= low <= infinity and -infinity <= high <= infinity
+  claim -infinity <= result <= infinity
   decreases (32 - play.moves_made, 0)
 
   var next = copy play
@@ -67,6 +74,8 @@ fn score_move(play: Play, move: Move, depth: Int, low: Int, high: Int) -> Int {
 
 // Scores the play for its mover, without looking ahead.
 fn estimate(play: Play) -> Int {
+  claim -win <= result <= win
+
   side = play.mover()
   if play.phase() is :over(ending) {
     // A side wins as soon as it can, and loses as late as it can.
@@ -111,6 +120,8 @@ fn standing(play: Play, side: Side) -> Int {
 
 // Rewards puppets that are in the spotlight, or one move from it.
 fn presence(stage: Stage, side: Side, light: Square) -> Int {
+  claim 0 <= result <= 300
+
   var score = 0
   for body, place in stage.squares {
     if owner(body) != side { continue }

@@ -48,6 +48,8 @@ spec fn is_later_in_scene(was: Play, now: Play) -> Bool {
 }
 
 pub fn Session.new(level: Level, opener: Side, seed: Int) -> Session {
+  claim never panics except ["deep recursion"]
+  claim terminates
   claim result.level == level
   claim before search.best_move(_, depth, _) { depth == level.move_depth }
 
@@ -63,6 +65,10 @@ pub fn Session.is_over(self) -> Bool {
 pub fn Session.respond(edit self, line: Str) -> List<Text> {
   proved require not @is_over()
   claim never uses Interval.finish except [Session.obey]
+
+  // Every line gets an answer. The search recurses only as deep as a scene is long.
+  claim never panics except ["deep recursion"]
+  claim terminates
 
   // A mistyped line costs nothing.
   claim if command.parse(line) is none | some(:show(_)) { identical(self, old self) }
