@@ -46,3 +46,37 @@ test "a new scene shows only the faces that changed" {
     "     Rival's heads: no change",
   ]
 }
+
+test "a win on applause goes to the side that earned it" {
+  (side, move, verdict) = each(
+    (Side.you, "c1c3", "You win on applause. Applause: you 3, rival 0."),
+    (Side.rival, "c5c3", "The rival wins on applause. Applause: you 0, rival 3."),
+  )
+  var play = Play.new(Stage.opening(), side)
+  act(edit play, move)
+  wait_until(edit play, 31)
+  expect lines_of(play, :wait)[2] == verdict
+}
+
+test "your third capture wins" {
+  stage = stage_of(
+    "wolf@a1 fool@b1 king@c1 granny@d1 devil@e1",
+    "king@box fool@box wolf@c5 granny@d5 devil@e5",
+  )
+  expect lines_of(Play.new(stage, :you), :step(Step { body: 2, to: at("c5") }))[1]
+    == "You win: the rival has lost three puppets. Applause: you 6, rival 0."
+}
+
+test "the curtain's line names the rival when it holds the spotlight" {
+  var play = Play.new(Stage.opening(), :rival)
+  act(edit play, "c5c3")
+  expect lines_of(play, :wait)[1] == "     Curtain. The rival holds the spotlight on c3."
+}
+
+test "a new scene shows the rival's changes on the rival's line" {
+  var play = Play.new(Stage.opening(), :you)
+  wait_until(edit play, 2)
+  play.raise_curtain([], [Swap { a: 5, b: 7 }])
+  expect scene_lines(Stage.opening(), play)[1..]
+    == ["     Your heads:    no change", "     Rival's heads: a5 wolf to king, c5 king to wolf"]
+}

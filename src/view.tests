@@ -69,6 +69,36 @@ test "a long list is broken between its items" {
   ]
 }
 
+test "any stage's dangers fit in 80 columns, and breaking them loses none" {
+  var broken = 0
+  for seed in 0..200 {
+    stage = random_stage(seed)
+    for line in threats(stage) + exposure(stage) + [your_heads(stage)] {
+      pieces = wrap(line)
+      expect pieces.all(piece => piece.size <= 80)
+      expect pieces.map(piece => Text(piece.trim_start())).join(" ") == line
+      if pieces.size > 1 { broken += 1 }
+    }
+  }
+
+  expect broken >= 20
+}
+
+test "each box lists the heads and the bodies that its side has captured" {
+  nouns: List<Text> = ["hopper", "walker", "slider", "walker", "hopper"]
+  for seed in 0..100 {
+    stage = random_stage(seed)
+    lines = picture(Play.new(stage, :you))
+    for (title, first, line) in [("Rival's box", 0, lines[17]), ("Your box", 5, lines[18])] {
+      bodies = List.filled_by(5, at => first + at).filter(body => stage.squares[body] is none)
+      faces = bodies.map(body => stage.heads[body].face.name).join(", ")
+      heads = if first == 5 { faces.upper_ascii() } else { faces }
+      contents = "heads {heads}; bodies {bodies.map(body => nouns[body % 5]).join(", ")}"
+      expect line == "{title}: {if bodies.is_empty() { "empty" } else { contents }}"
+    }
+  }
+}
+
 test "any stage's picture shows ten heads and ten bodies, and each puppet on its square" {
   for seed in 0..100 {
     stage = random_stage(seed)

@@ -41,3 +41,9 @@ wait $game
 { head -c 20000000 /dev/zero | tr '\0' 'a'; printf '\nb1 b2\n'; } | "$PROGRAM" > out
 grep -q "^That isn't a command" out
 grep -q 'FOOL walks b1-b2' out
+
+# Input that can't be read, here a folder, is reported with exit code 1.
+status=0
+"$PROGRAM" < . > out 2> err || status=$?
+test $status = 1
+grep -q '^heads-will-swap: ' err
