@@ -4,7 +4,11 @@ import ./props
 
 fn session_after(lines: [Text], seed: Int = 1) -> Session {
   var session = Session.new(:easy, :you, seed)
-  for line in lines { _ = session.respond(line) }
+  for line in lines {
+    if session.is_over() { break }  // As in main, nothing is read after the end.
+    _ = session.respond(line)
+  }
+
   session
 }
 
