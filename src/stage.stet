@@ -307,7 +307,6 @@ pub fn Stage.rearrange(edit self, side: Side, swaps: [Swap]) {
   }
 
   for done, swap in swaps {
-    invariant @squares == old @squares
     invariant every body in 0..body_count {
       @heads[body] == (old @heads)[source(swaps[..done], body)]
     }
