@@ -1,4 +1,4 @@
-import ./helpers { at, random_stage, stage_of, wait_until }
+import ./helpers { act, at, random_stage, stage_of, wait_until }
 import ./stage { Step }
 
 fn choice(play: Play, depth: Int, seed: Int) -> Move {
@@ -67,4 +67,13 @@ test "it steps into the spotlight before the last curtain" {
   wait_until(edit play, 31)
   play.make_move(choice(play, 1, each(0..5)))
   expect play.phase() == :over(:more_applause(:rival))
+}
+
+test "a play that's won on applause is worth a win to the winner, whoever moved last" {
+  (opener, winner) = (each(Side.all), each(Side.all))
+  var play = Play.new(Stage.opening(), opener)
+  if winner != opener { act(edit play, "wait") }
+  act(edit play, if winner == :you { "c1c3" } else { "c5c3" })
+  wait_until(edit play, 32)
+  expect worth(play, winner, 1) == win - 32 and worth(play, winner.other(), 1) == 32 - win
 }
