@@ -37,24 +37,50 @@ at the end. Your puppets are in capitals.
 | Any time | `stage`, `record`, `rules`, `help`, `quit` | |
 
 ## What's proved
-- Every head exists exactly once, and no two puppets share a square. Each body has a single entry,
-  so it's on one square or in one box.
-- A move changes no head, and moves one puppet of the side whose turn it is. It removes only an enemy
-  on the square that it reaches, whose head the mover's defeats as both are worn then.
-- Swaps are made only behind the curtain. They move no puppet, and each side ends up with heads that
-  it already held.
-- Once the computer's swaps are sealed, nothing that you do behind that curtain changes the heads that
-  it gets. The stage that's previewed for you doesn't depend on its swaps, and you get the heads that
-  it shows.
-- The threats that are found are exactly the captures that the rules allow.
-- Your step is accepted exactly when your puppet reaches the square, and that's empty or has an enemy
-  that it defeats. You can always wait on your turn, and a refused step or swap changes nothing.
-- A play is over after 32 moves at most.
+Each item says where its proof stops.
+- **Heads and bodies.** Every head is on exactly one body, every body is on one square or in one
+  box, and no two puppets share a square. A captured puppet goes into its captor's box, and the
+  boxes hold every body that's off stage, with its head. Drawing them is only tested.
+- **Movement.** A walker, a hopper and a slider reach exactly the squares that the rules give,
+  whatever heads they wear, and nobody slides through a puppet.
+- **Captures.** A move changes no head, and moves one puppet of the side whose turn it is. It
+  removes only an enemy on the square that it reaches, whose head the mover's defeats as both are
+  worn then.
+- **Swaps.** Heads change only as the curtain rises, and only `ready` raises it. No puppet moves,
+  and each side ends up with heads that it already held. You get the heads that your preview has.
+- **The rival's swaps** are sealed once for each curtain, as it falls, and nothing that you do
+  behind that curtain changes the heads that it gets.
+- **Secrecy.** Behind the curtain, the screen and the reply to every line but `ready`, refusals
+  included, are the same whatever the rival has sealed. The proof ends at the lines that are handed
+  to src/main.stet. That it prints just those, and keeps the seed for the end, is only tested.
+  Nothing is said about how long the rival thinks.
+- **Threats.** The threats that are found are exactly the captures that the rules allow. Each screen
+  draws its picture and its threats from the play in progress, or behind the curtain from your
+  preview, and you get one after each move of yours and as the curtain rises. Their wording is only
+  tested.
+- **Your turn.** You can always wait, and your step is accepted exactly when your puppet reaches the
+  square, and that's empty or has an enemy that it defeats. A line that's mistyped or refused
+  changes nothing. Reading a line as a command, and that the move that's made is the one that you
+  typed, are only tested.
+- **Your swaps.** The check of a swap accepts any two of your puppets named by their squares, or one
+  and a head in your box, and picks the heads that were named. That it accepts a face that's worn on
+  stage, and that the swap is then made, are only tested.
+- **The rival's moves** are legal, and are searched at the level that the play began with. A harder
+  level looks further ahead and weighs more swaps. That the rival plays well is only tested.
+- **Applause and winning.** Turns alternate, and the scenes are as long as the rules say. Applause
+  rises only by 2 for a capture and 1 for standing in that scene's spotlight as it ends. Three
+  captures win at once. Otherwise the play is over after 32 moves, and more applause wins or a tie
+  is a draw. Announcing the result is only tested.
+- **No crash or hang.** Setting up a play and answering a line always finish, and never panic. That
+  leaves out running out of memory or stack, the first screen, and the reading and printing in
+  src/main.stet.
 
 ## What's only tested or checked
-- Which squares each body reaches, and the list of legal steps, are tested against a separate model.
-  Every move that's made, the computer's too, is checked against the rules as the program runs.
-- That the computer's swaps are sealed once, as the curtain falls, and that the screen shows only the
-  preview until it rises, are tested.
-- So are whose turn it is, whose box a captured puppet goes to, applause, who wins, reading commands,
-  all that's printed, and the search, which is compared with plain minimax.
+- All that's printed is tested: the picture, the boxes, the status line, the record, the refusals
+  and the breaking of long lines. In random plays, a model that only reads the screen works out the
+  threats from the picture, and they have to be the ones that are listed.
+- So are the opening position, the options and the exit codes.
+- The search is compared with plain minimax. Normal has to beat easy in self-play, and hard has to
+  find a win that the others miss. `stet run slow/levels.stet` checks that hard beats normal, which
+  takes about three minutes, so the gate leaves it out.
+- Every move and swap is also checked against the rules as the program runs.
