@@ -56,12 +56,12 @@ Each item says where its proof stops.
   Nothing is said about how long the rival thinks.
 - **Threats.** The threats that are found are exactly the captures that the rules allow. Each screen
   draws its picture and its threats from the play in progress, or behind the curtain from your
-  preview, and you get one after each move of yours and as the curtain rises. Their wording is only
-  tested.
+  preview, and a move or `ready` yields a new one. Turning a stage's threats into lines, and passing
+  those on to be printed, are only tested.
 - **Your turn.** You can always wait, and your step is accepted exactly when your puppet reaches the
-  square, and that's empty or has an enemy that it defeats. A line that's mistyped or refused
-  changes nothing. Reading a line as a command, and that the move that's made is the one that you
-  typed, are only tested.
+  square, and that's empty or has an enemy that it defeats. A line that isn't a command, or a
+  command that's refused, changes nothing. Reading a line and handing its command on, and that the
+  move that's made is the one that you typed, are only tested.
 - **Your swaps.** The check of a swap accepts any two of your puppets named by their squares, or one
   and a head in your box, and picks the heads that were named. That it accepts a face that's worn on
   stage, and that the swap is then made, are only tested.
