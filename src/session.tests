@@ -79,6 +79,13 @@ test "the stage behind the curtain has your new heads and the rival's old ones" 
   expect shown[1..20] == view.picture(expected)[..]
 }
 
+test "the curtain before scene 3 doesn't put the next scene's spotlight on b3" {
+  var session = session_after(["wait", "ready", "wait", "wait", "wait"])
+  shown = session.respond("stage").join("\n")
+  expect shown.contains("It leads scene 3.") and shown.contains("* Spotlight: c3")
+  expect not shown.contains("Next scene: b3")
+}
+
 // A line that's often legal, and often isn't.
 fn random_line(edit rng: Rng) -> Text {
   from = grid.name(rng.below(grid.square_count))
