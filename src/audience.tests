@@ -60,6 +60,25 @@ pub fn captures(screen: [Text], yours: Bool) -> List<Text> { pairs(screen, yours
 
 pub fn in_reach(screen: [Text], yours: Bool) -> List<Text> { pairs(screen, yours, (_, _) => true) }
 
+// The number after the word "scene" in a line.
+fn scene_named(line: Str) -> Int? {
+  lower = line.lower_ascii()
+  (try lower.cut_text("scene ").1).first_bytes(1).to_int()
+}
+
+// The scene and the square of each spotlight that's named beside the picture. Unless a note has a
+// number, the status line tells which scene it means. Behind the curtain, that's the next one.
+pub fn spotlights(screen: [Text]) -> List<(Int, Text)> {
+  status = screen.last_where(line => line.contains("Applause")) else panic("no status line")
+  scene = scene_named(status) else panic("the status names no scene")
+  next = if status.contains("sealed") { scene } else { scene + 1 }
+  screen[..18].filter_map(line => {
+    (label, some(square)) = line.cut_text(": ") else return none
+    implied = if label.lower_ascii().contains("next") { next } else { scene }
+    (scene_named(label) else implied, Text(square))
+  })
+}
+
 // The items of the one line that has this title, sorted.
 pub fn listed(screen: [Text], title: Str) -> List<Text> {
   [items] = screen.filter_map(line => line.strip_prefix("{title}: ").map(rest => Text(rest)))

@@ -210,6 +210,27 @@ test "each screen has the play in progress, and the threats that its picture imp
   expect your_threats >= 20 and rival_threats >= 20 and exposures >= 20
 }
 
+test "each spotlight that a screen names is the one that's judged as that scene ends" {
+  var checked = Set<Int>()
+  for seed in 0..20 {
+    var session = Session.new(:easy, Side.all[seed % 2], seed), rng = random.new(seed)
+    var screen = session.screen(news: []), promises = List<(Int, Text)>()
+    while not session.is_over() {
+      promises += audience.spotlights(screen)
+      screen = next_screen(edit session, edit rng)
+    }
+
+    curtains = session.record.filter(line => line.contains("Curtain."))
+    for (scene, square) in promises {
+      curtain = curtains.get(scene - 1) else continue  // A rout ended the play before that.
+      expect curtain.ends_with("the spotlight on {square}.")
+      checked.add(scene)
+    }
+  }
+
+  expect checked.size == 7
+}
+
 test "the status line counts the scenes and moves, and says who leads the next scene" {
   (opener, statuses) = each(
     (
