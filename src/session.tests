@@ -151,7 +151,8 @@ test "whatever is typed, the play ends, and heads change only as the curtain ris
 }
 
 // A line that's accepted and prints the stage. Behind the curtain, it comes after a few swaps.
-fn next_screen(edit session: Session, edit rng: Rng) -> List<Text> {
+// Random moves are soon routed, so it takes a skilled player to see the last scenes.
+fn next_screen(edit session: Session, edit rng: Rng, is_skilled: Bool = false) -> List<Text> {
   :on_stage(play) = session.state else {
     if rng.below(2) == 0 { return session.respond("ready") }
     faces = rng.sample(props.Face.all, 2)
@@ -159,7 +160,8 @@ fn next_screen(edit session: Session, edit rng: Rng) -> List<Text> {
     return session.respond("stage")
   }
 
-  some(:step(step)) = rng.choice(play.moves()) else return session.respond("wait")
+  moves: List<Move> = if is_skilled { [search.best_move(play, 2, edit rng)] } else { play.moves() }
+  some(:step(step)) = rng.choice(moves) else return session.respond("wait")
   from = play.stage.squares[step.body] else panic("it's on stage")
   session.respond("{grid.name(from)} {grid.name(step.to)}")
 }
@@ -217,7 +219,7 @@ test "each spotlight that a screen names is the one that's judged as that scene 
     var screen = session.screen(news: []), promises = List<(Int, Text)>()
     while not session.is_over() {
       promises += audience.spotlights(screen)
-      screen = next_screen(edit session, edit rng)
+      screen = next_screen(edit session, edit rng, is_skilled: true)
     }
 
     curtains = session.record.filter(line => line.contains("Curtain."))

@@ -63,11 +63,12 @@ pub fn circle() -> List<Text> {
   })
 }
 
+// The later scene goes by its number, since behind the curtain "next" means the one that's drawn.
 fn margin(play: Play) -> List<Text> {
   var notes = circle() + ["", "YOURS are in capitals.", ""]
   notes.push("* Spotlight: {grid.name(spotlight(play.scene))}")
   if play.scene < scene_count {
-    notes.push("  Next scene: {grid.name(spotlight(play.scene + 1))}")
+    notes.push("  In scene {play.scene + 1}: {grid.name(spotlight(play.scene + 1))}")
   }
 
   notes

@@ -20,7 +20,7 @@ test "the picture has every head and body, the spotlight and the circle" {
     "3 |        | king   |*wolf  *|        |        |  YOURS are in capitals.",
     "  |        | slides |*hops  *|        |        |",
     "  +--------+--------+--------+--------+--------+  * Spotlight: c3",
-    "2 | FOOL   | devil  |        |        |        |    Next scene: c3",
+    "2 | FOOL   | devil  |        |        |        |    In scene 2: c3",
     "  | WALKS  | hops   |        |        |        |",
     "  +--------+--------+--------+--------+--------+",
     "1 | WOLF   |        | KING   |        |        |",
@@ -40,7 +40,8 @@ test "each scene's picture marks its spotlight, and names it and the next one" {
   file = "abcde".find(squares[scene - 1][0]) else panic("it's a file")
   expect lines[8].find('*') == 3 + 9 * file and lines[9].find('*') == 3 + 9 * file
   expect lines[10].ends_with("* Spotlight: {squares[scene - 1]}")
-  expect lines[11].cut_text("Next scene: ").1.map(name => Text(name)) == squares.get(scene)
+  expect lines[11].cut_text("In scene {scene + 1}: ").1.map(name => Text(name))
+    == squares.get(scene)
 }
 
 test "threats are listed for both sides" {
