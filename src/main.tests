@@ -65,6 +65,21 @@ test "nothing is read after quit, and the seed is shown only then" with scenario
   })
 }
 
+test "each play gets a new seed, and the seed that's printed repeats the play" with scenarios {
+  with_game(() => {
+    var seeds = Set<Text>()
+    for _ in 0..5 {
+      result = run_command("--level easy", input: idle_player())
+      (_, some(rest)) = result.stdout.cut_text(", seed ") else panic("the record names its seed")
+      seed = rest.cut(')').0
+      expect run_command("--level easy --seed {seed}", input: idle_player()) == result
+      seeds.add(seed)
+    }
+
+    expect seeds.size == 5
+  })
+}
+
 // What's printed before the final record, which names the seed.
 fn conversation(seed: Int, input: Str) -> Text {
   result = run_command("--seed {seed}", input: input)
