@@ -5,7 +5,9 @@ pub data Puppet { face: Text, gait: Text, file: Int, rank: Int }
 
 fn Puppet.is_yours(self) -> Bool { @face == @face.upper_ascii() }
 
-fn Puppet.name(self) -> Text { "{@face} {"abcde"[@file..@file + 1]}{@rank + 1}" }
+fn Puppet.square(self) -> Text { "{"abcde"[@file..@file + 1]}{@rank + 1}" }
+
+fn Puppet.name(self) -> Text { "{@face} {@square()}" }
 
 // The puppets in the picture, from a1 to e5.
 pub fn puppets(screen: [Text]) -> List<Puppet> {
@@ -84,4 +86,46 @@ pub fn listed(screen: [Text], title: Str) -> List<Text> {
   [items] = screen.filter_map(line => line.strip_prefix("{title}: ").map(rest => Text(rest)))
     else panic("expected one such line")
   if items == "nothing" { [] } else { items.split_text(", ").map(item => Text(item)).sorted() }
+}
+
+fn position(cast: [Puppet], square: Str) -> Int {
+  cast.find_where(puppet => puppet.square() == square) else panic("nobody is there")
+}
+
+// The puppets, from a1 to e5, after acting out some lines of the record.
+pub fn act_out(before: [Puppet], record: [Text]) -> List<Puppet> {
+  var cast = copy before
+  for line in record {
+    (title, some(event)) = line.cut_text(": ") else continue
+    if title.ends_with("heads") {
+      change_heads(edit cast, event.trim(), yours: title.contains("Your"))
+    } else if title.ends_with(". You") or title.ends_with(". Rival") {
+      make_move(edit cast, event.trim(), yours: title.ends_with("You"))
+    }
+  }
+
+  cast.sorted_by(puppet => (puppet.rank, puppet.file))
+}
+
+fn change_heads(edit cast: List<Puppet>, changes: Str, yours: Bool) {
+  if changes == "no change" { return }
+  for change in changes.split_text(", ") {
+    [square, was, "to", now] = change.words().list() else panic("not a change of head")
+    edit puppet = cast[position(cast, square)]
+    expect puppet.face == was and puppet.is_yours() == yours
+    puppet.face = now
+  }
+}
+
+fn make_move(edit cast: List<Puppet>, move: Str, yours: Bool) {
+  if move == "wait" { return }
+  [face, gait, path, ..] = move.words().list() else panic("not a move")
+  mover = cast.remove(position(cast, path[..2]))
+  expect mover.face == face and mover.gait.lower_ascii() == gait and mover.is_yours() == yours
+  if path[2] == 'x' {
+    victim = cast.remove(position(cast, path[3..]))
+    expect beats(mover, victim) and move.ends_with("captures the {victim.face}")
+  }
+
+  cast.push(Puppet { ..mover, file: Int(path[3] - 'a'), rank: Int(path[4] - '1') })
 }

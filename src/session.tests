@@ -233,6 +233,17 @@ test "each spotlight that a screen names is the one that's judged as that scene 
   expect checked.size == 7
 }
 
+test "acting out the record gives the stage, at every point of a play" {
+  seed = each(0..20)
+  var session = Session.new(:easy, Side.all[seed % 2], seed), rng = random.new(seed)
+  opening = puppets_on(Stage.opening())
+  while not session.is_over() {
+    expect session.respond("record") == session.record + [session.prompt()]
+    _ = next_screen(edit session, edit rng, is_skilled: seed >= 10)
+    expect audience.act_out(opening, session.record) == puppets_on(session.play().stage)
+  }
+}
+
 test "the status line counts the scenes and moves, and says who leads the next scene" {
   (opener, statuses) = each(
     (
