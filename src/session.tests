@@ -111,17 +111,23 @@ fn lines_behind_the_curtain(stage: Stage) -> List<Text> {
   lines + topics + ["reset", "stage", "quit"]
 }
 
-test "nothing that's printed behind any curtain depends on the rival's swaps" {
-  seed = each(0..4)
-  var session = Session.new(:easy, Side.all[seed % 2], seed), rng = random.new(seed), secrets = 0
+// Plays a whole play, and returns the scenes whose curtains were tried with two different seals.
+fn check_secrecy(seed: Int, is_skilled: Bool) -> List<Int> {
+  var session = Session.new(:easy, Side.all[seed % 2], seed), rng = random.new(seed)
+  var scenes = List<Int>()
   while not session.is_over() {
     :behind_curtain(sealed) = session.state else {
-      _ = session.respond(random_line(edit rng))
+      _ = if is_skilled {
+        next_screen(edit session, edit rng, is_skilled)
+      } else {
+        session.respond(random_line(edit rng))
+      }
+
       continue
     }
 
     resealed = Interval.begin(sealed.play, :normal, edit rng)
-    if resealed.finish() != sealed.finish() { secrets += 1 }
+    if resealed.finish() != sealed.finish() { scenes.push(sealed.play.scene) }
     var one = copy session
     var another = Session { ..session, level: :normal, rng, state: :behind_curtain(resealed) }
     expect one.screen(news: []) == another.screen(news: [])
@@ -133,7 +139,14 @@ test "nothing that's printed behind any curtain depends on the rival's swaps" {
     _ = session.respond("ready")
   }
 
-  expect secrets >= 2
+  scenes
+}
+
+test "nothing that's printed behind any curtain depends on the rival's swaps" {
+  for seed in 0..4 { expect check_secrecy(seed, is_skilled: false).size >= 2 }
+  var scenes = Set<Int>()
+  for seed in 0..6 { scenes.extend(check_secrecy(seed, is_skilled: true)) }
+  expect scenes.size == 6
 }
 
 test "whatever is typed, the play ends, and heads change only as the curtain rises" {
@@ -179,8 +192,8 @@ fn puppets_on(stage: Stage) -> List<audience.Puppet> {
 }
 
 test "each screen has the play in progress, and the threats that its picture implies" {
-  var your_threats = 0, rival_threats = 0, exposures = 0
-  for seed in 0..20 {
+  var your_threats = 0, rival_threats = 0, exposures = 0, last_scenes = 0
+  for seed in 0..30 {
     var session = Session.new(:easy, Side.all[seed % 2], seed), rng = random.new(seed)
     var screen = session.screen(news: [])
     while not session.is_over() {
@@ -202,14 +215,15 @@ test "each screen has the play in progress, and the threats that its picture imp
         }
       }
 
-      screen = next_screen(edit session, edit rng)
+      screen = next_screen(edit session, edit rng, is_skilled: seed >= 20)
     }
 
     expect audience.puppets(screen) == puppets_on(session.play().stage)
+    if session.play().scene == 7 { last_scenes += 1 }
   }
 
   // Plays in which nothing was ever in danger would show nothing.
-  expect your_threats >= 20 and rival_threats >= 20 and exposures >= 20
+  expect your_threats >= 20 and rival_threats >= 20 and exposures >= 20 and last_scenes >= 1
 }
 
 test "each spotlight that a screen names is the one that's judged as that scene ends" {
