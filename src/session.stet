@@ -97,6 +97,22 @@ fn Session.obey(edit self, command: Command) -> List<Text> {
 
   claim if succeeds and command is :wait | :step(_, _) { @state != old @state }
 
+  // The move that's made is the one that you asked for, and the rival answers with at most one.
+  // The record gains just those, so it can't hint at swaps that were sealed meanwhile.
+  claim if succeeds and old @state is :on_stage(play) and move_named(command, play) is some(move) {
+    is_answered(play, move, old @record, self)
+  }
+
+  claim if old @state is :behind_curtain(interval) and command is :ready {
+    next = interval.finish()
+    follows_rivals_turn(
+      next,
+      old @record + record.scene_lines(interval.play.stage, next),
+      @state,
+      @record,
+    )
+  }
+
   // The rival tries as hard as its level says.
   claim before search.best_move(_, depth, _) { depth == (old @level).move_depth }
   claim before Interval.begin(_, level, _) { level == old @level }
@@ -142,6 +158,34 @@ fn Session.obey(edit self, command: Command) -> List<Text> {
   @screen(news: @record[known..])
 }
 
+spec fn move_named(command: Command, play: Play) -> Move? {
+  match command {
+    :step(from, to) => Move.step(Step { body: try play.stage.occupant(from), to })
+    :wait => Move.wait
+    else => none
+  }
+}
+
+spec fn is_answered(play: Play, move: Move, known: [Text], now: Session) -> Bool {
+  next = play_after(play, move)
+  follows_rivals_turn(next, known + record.move_lines(play, move, next), now.state, now.record)
+}
+
+// If it was the rival's turn, it has made one legal move, and that's recorded. Nothing else is new.
+spec fn follows_rivals_turn(was: Play, known: [Text], state: State, lines: [Text]) -> Bool {
+  now = match state {
+    :on_stage(play) => play
+    :behind_curtain(interval) => interval.play
+  }
+
+  if was.phase() != :turn(:rival) { return now == was and lines == known }
+  any move: Move {
+    was.is_legal(move)
+      and now == play_after(was, move)
+      and lines == known + record.move_lines(was, move, now)
+  }
+}
+
 fn Session.show(self, topic: Topic) -> List<Text> {
   lines = match topic {
     :stage => return @screen(news: [])
@@ -174,6 +218,7 @@ fn Session.take_your_turn(edit self, play: Play, move: Move) {
 // Carries on from `play` until the player is needed, and adds what happens to the record's lines.
 fn give_rival_its_turn(play: Play, level: Level, edit rng: Rng, edit lines: List<Text>) -> State {
   claim is_up_to_you(result)
+  claim follows_rivals_turn(play, old lines, result, lines)
 
   latest = if play.phase() == :turn(:rival) {
     perform(play, search.best_move(play, level.move_depth, edit rng), edit lines)
@@ -192,11 +237,18 @@ fn give_rival_its_turn(play: Play, level: Level, edit rng: Rng, edit lines: List
 fn perform(play: Play, move: Move, edit lines: List<Text>) -> Play {
   proved require play.is_legal(move)
 
+  next = play_after(play, move)
+  lines += record.move_lines(play, move, next)
+  next
+}
+
+fn play_after(play: Play, move: Move) -> Play {
+  proved require play.is_legal(move)
+
   var next = copy play
 
   // allow(slow-guard): every move that's really played should be checked against the rules.
   next.make_move(move)
-  lines += record.move_lines(play, move, next)
   next
 }
 
