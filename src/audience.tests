@@ -3,9 +3,9 @@
 // The words are as they're printed, so yours are in capitals.
 pub data Puppet { face: Text, gait: Text, file: Int, rank: Int }
 
-fn Puppet.is_yours(self) -> Bool { @face == @face.upper_ascii() }
+pub fn Puppet.is_yours(self) -> Bool { @face == @face.upper_ascii() }
 
-fn Puppet.square(self) -> Text { "{"abcde"[@file..@file + 1]}{@rank + 1}" }
+pub fn Puppet.square(self) -> Text { "{"abcde"[@file..@file + 1]}{@rank + 1}" }
 
 fn Puppet.name(self) -> Text { "{@face} {@square()}" }
 

@@ -5,7 +5,7 @@ import ./casting
 import ./level { Level }
 import ./play { Play }
 import ./props { body_count }
-import ./stage { Swap }
+import ./stage { Swap, is_exchange }
 
 pub type Interval {
   pub readonly play: Play,  // This is the play as the curtain fell.
@@ -34,12 +34,19 @@ pub fn Interval.swap(edit self, swap: Swap) {
   require @play.stage.may_swap(:you, swap)
   proved require @play.stage.may_swap(:you, swap)
   claim @yours == old @yours + [swap]
+  claim if swap.a != swap.b {
+    is_exchange((old self).preview().stage, @preview().stage, swap)
+  }
 
   @yours.push(swap)
 }
 
 // Takes back all of your swaps.
-pub fn Interval.reset(edit self) { @yours.clear() }
+pub fn Interval.reset(edit self) {
+  claim @yours.is_empty() and @preview().stage.heads == @play.stage.heads
+
+  @yours.clear()
+}
 
 // What you can see of the next scene: your new heads, and the rival's old ones.
 pub fn Interval.preview(self) -> Play {

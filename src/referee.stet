@@ -60,6 +60,13 @@ pub fn check_swap(stage: Stage, first: HeadName, second: HeadName) -> Swap {
     }
   }
 
+  // A puppet may also take a face that another wears, if you have no second head with that face.
+  claim if first is :square(square) and is_yours(stage, square) and second is :face(face) {
+    every body in 0..body_count {
+      if is_your_only(stage, face, body) { succeeds == (stage.squares[body] != square) }
+    }
+  }
+
   swap = Swap { a: your_head(stage, first), b: your_head(stage, second) }
   if swap.a == swap.b { fail Refusal { message: "Name two different heads." } }
   swap
@@ -74,6 +81,12 @@ pub spec fn is_named(stage: Stage, body: Body, name: HeadName) -> Bool {
 
 pub spec fn is_yours(stage: Stage, square: Square) -> Bool {
   stage.occupant(square) is some(body) and owner(body) == :you
+}
+
+pub spec fn is_your_only(stage: Stage, face: Face, body: Body) -> Bool {
+  every other in 0..body_count {
+    (stage.holder(other) == :you and stage.heads[other].face == face) == (other == body)
+  }
 }
 
 fn your_head(stage: Stage, name: HeadName) -> Body {
@@ -95,6 +108,10 @@ fn your_face(stage: Stage, face: Face) -> Body {
         and stage.heads[body].face == face {
       succeeds and stage.squares[result] is none
     }
+  }
+
+  claim every body in 0..body_count {
+    if is_your_only(stage, face, body) { succeeds }
   }
 
   var worn = List<Body>()

@@ -11,7 +11,7 @@ import ./props { Side }
 import ./record
 import ./referee { Refusal }
 import ./search
-import ./stage { Stage, Step }
+import ./stage { Stage, Step, Swap, is_exchange }
 import ./view
 
 type State = on_stage(Play) | behind_curtain(Interval)
@@ -70,6 +70,11 @@ pub fn Session.respond(edit self, line: Str) -> List<Text> {
   claim never panics except ["deep recursion"]
   claim terminates
 
+  // The command that's obeyed is the one that you typed.
+  claim before Session.obey(_, obeyed) { command.parse(line) == obeyed }
+  claim Session.obey.calls.size
+    == if line.is_blank() or command.parse(line) is none { 0 } else { 1 }
+
   // A mistyped line costs nothing.
   claim if command.parse(line) is none | some(:show(_)) { identical(self, old self) }
   claim if old @state is :behind_curtain(_) {
@@ -113,6 +118,20 @@ fn Session.obey(edit self, command: Command) -> List<Text> {
     )
   }
 
+  // A swap exchanges just the two heads that you name, and a reset takes back every swap.
+  claim if succeeds and old @state is :behind_curtain(was) and command is :swap(first, second) {
+    seen = was.preview().stage
+    @state is :behind_curtain(now) and any swap: Swap {
+      referee.is_named(seen, swap.a, first)
+        and referee.is_named(seen, swap.b, second)
+        and is_exchange(seen, now.preview().stage, swap)
+    }
+  }
+
+  claim if old @state is :behind_curtain(was) and command is :reset {
+    @state is :behind_curtain(now) and now.preview().stage.heads == was.play.stage.heads
+  }
+
   // The rival tries as hard as its level says.
   claim before search.best_move(_, depth, _) { depth == (old @level).move_depth }
   claim before Interval.begin(_, level, _) { level == old @level }
@@ -139,7 +158,12 @@ fn Session.obey(edit self, command: Command) -> List<Text> {
     :wait => @take_your_turn(@scene_in_progress(), :wait)
     :swap(first, second) => {
       var interval = @interval()
-      interval.swap(referee.check_swap(interval.preview().stage, first, second))
+      shown = interval.preview().stage
+      asked = referee.check_swap(shown, first, second)
+      interval.swap(asked)
+      prove referee.is_named(shown, asked.a, first)
+        and referee.is_named(shown, asked.b, second)
+        and is_exchange(shown, interval.preview().stage, asked)
       return @rehearse(interval)
     }
     :reset => {

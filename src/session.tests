@@ -258,6 +258,29 @@ test "acting out the record gives the stage, at every point of a play" {
   }
 }
 
+test "at any curtain, each of your puppets can put on each head from your box" {
+  var tried = 0
+  for seed in 0..6 {
+    var session = Session.new(:easy, Side.all[seed % 2], seed), rng = random.new(seed)
+    while not session.is_over() {
+      _ = next_screen(edit session, edit rng, is_skilled: true)
+      :behind_curtain(interval) = session.state else continue
+      seen = interval.preview().stage
+      for boxed in seen.boxed(:you) {
+        face = seen.heads[boxed].face.name.upper_ascii()
+        for puppet in puppets_on(seen).filter(puppet => puppet.is_yours()) {
+          var trial = copy session
+          _ = trial.respond("swap {puppet.square()} {face}")
+          expect audience.puppets(trial.respond("stage")).has(audience.Puppet { ..puppet, face })
+          tried += 1
+        }
+      }
+    }
+  }
+
+  expect tried >= 20
+}
+
 test "the status line counts the scenes and moves, and says who leads the next scene" {
   (opener, statuses) = each(
     (

@@ -287,6 +287,14 @@ pub fn Stage.holder(self, body: Body) -> Side {
 // Exchanges the heads of two bodies, each of which may be on stage or in a box.
 pub data Swap { a: Body, b: Body }
 
+// Two different bodies have traded heads, and the rest have kept theirs.
+pub spec fn is_exchange(before: Stage, after: Stage, swap: Swap) -> Bool {
+  Swap { a, b } = swap
+  a != b and every body in 0..body_count {
+    after.heads[body] == before.heads[if body == a { b } else if body == b { a } else { body }]
+  }
+}
+
 pub fn Stage.may_swap(self, side: Side, swap: Swap) -> Bool {
   @holder(swap.a) == side and @holder(swap.b) == side
 }
