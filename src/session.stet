@@ -158,12 +158,7 @@ fn Session.obey(edit self, command: Command) -> List<Text> {
     :wait => @take_your_turn(@scene_in_progress(), :wait)
     :swap(first, second) => {
       var interval = @interval()
-      shown = interval.preview().stage
-      asked = referee.check_swap(shown, first, second)
-      interval.swap(asked)
-      prove referee.is_named(shown, asked.a, first)
-        and referee.is_named(shown, asked.b, second)
-        and is_exchange(shown, interval.preview().stage, asked)
+      interval.swap(referee.check_swap(interval.preview().stage, first, second))
       return @rehearse(interval)
     }
     :reset => {
