@@ -8,6 +8,12 @@
   start is fair. That makes ten heads and ten bodies, and each of the twenty exists exactly once.
 - **How does the play end?** SPEC.md doesn't say. With captures alone, both sides could run away
   forever, so there's a spotlight to fight over and a fixed number of scenes.
+- **What should `swap king wolf` do if both faces are in your box, and you wear both too?** A face
+  means the head in your box first, so it exchanges the two in the box, and nothing changes on stage.
+  It could instead be refused, or mean the two that you wear.
+- **Should the rival shuffle its heads when it sees nothing to gain?** A tie goes to "no change", so
+  on easy it keeps its heads at about half of the curtains. Breaking ties at random would make it
+  harder to guess, and would change the play that each seed gives.
 
 ## Rules that must always hold
 1. Every head and every body exists exactly once, on stage or in a prop box, and no two puppets share
@@ -28,9 +34,10 @@
 - A threat is a capture that could be made if it were that side's turn, even if the curtain will
   fall first.
 - Commands may be in either case. A move may be written `b1b2`, `b1-b2` or `b1xb2`, and `pass` means
-  `wait`.
+  `wait`. A swap may name either head by its square or by its face.
 - If two of your puppets wear the face that a swap names, and none is in your box, you're asked for a
   square.
 - The seed would give away the rival's swaps, so it's printed only with the final record.
 - `quit` and the end of the input both print the record and exit with 0. A wrong option exits with 2,
-  and input that can't be read with 1. Nothing is saved.
+  input that can't be read with 1, output that can't be written with 101, and a closed pipe with 141.
+  Nothing is saved.

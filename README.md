@@ -51,20 +51,22 @@ Each item says where its proof stops.
 - **The rival's swaps** are sealed once for each curtain, as it falls, and nothing that you do
   behind that curtain changes the heads that it gets.
 - **Secrecy.** Behind the curtain, the screen and the reply to every line but `ready`, refusals
-  included, are the same whatever the rival has sealed. The proof ends at the lines that are handed
-  to src/main.stet. That it prints just those, and keeps the seed for the end, is only tested.
-  Nothing is said about how long the rival thinks.
+  included, are the same whatever the rival has sealed, and sealing adds nothing to the record. The
+  proof ends at the lines that are handed to src/main.stet. That it prints just those, and draws a
+  new seed and keeps it for the end, is only tested. Nothing is said about how long the rival
+  thinks, or how easily its swaps can be guessed.
 - **Threats.** The threats that are found are exactly the captures that the rules allow. Each screen
   draws its picture and its threats from the play in progress, or behind the curtain from your
   preview, and a move or `ready` yields a new one. Turning a stage's threats into lines, and passing
   those on to be printed, are only tested.
 - **Your turn.** You can always wait, and your step is accepted exactly when your puppet reaches the
   square, and that's empty or has an enemy that it defeats. A line that isn't a command, or a
-  command that's refused, changes nothing. Reading a line and handing its command on, and that the
-  move that's made is the one that you typed, are only tested.
+  command that's refused, changes nothing. The move that's made is the one in your command, and the
+  rival makes one move whenever it's its turn. Reading a line as a command is only tested.
 - **Your swaps.** The check of a swap accepts any two of your puppets named by their squares, or one
-  and a head in your box, and picks the heads that were named. That it accepts a face that's worn on
-  stage, and that the swap is then made, are only tested.
+  and a head in your box, or one and a face that just one other wears, if it doesn't wear that too.
+  A swap that's accepted exchanges just the two heads that you named, and `reset` takes back all
+  your swaps. That the game accepts each swap that the check does is only tested.
 - **The rival's moves** are legal, and are searched at the level that the play began with. A harder
   level looks further ahead and weighs more swaps. That the rival plays well is only tested.
 - **Applause and winning.** Turns alternate, and the scenes are as long as the rules say. Applause
@@ -78,7 +80,8 @@ Each item says where its proof stops.
 ## What's only tested or checked
 - All that's printed is tested: the picture, the boxes, the status line, the record, the refusals
   and the breaking of long lines. In random plays, a model that only reads the screen works out the
-  threats from the picture, and they have to be the ones that are listed.
+  threats from the picture, and they have to be the ones that are listed. It also acts out the
+  record, which has to give the stage, and checks each spotlight that's named against the record.
 - So are the opening position, the options and the exit codes.
 - The search is compared with plain minimax. Normal has to beat easy in self-play, and hard has to
   find a win that the others miss. `stet run slow/levels.stet` checks that hard beats normal, which
