@@ -96,6 +96,86 @@ test "seeds that differ only in the rival's swaps print the same until ready" wi
   })
 }
 
+// The lines that are printed in answer to `input` when it's typed after `earlier`, up to the final
+// record.
+fn answers(options: Str, earlier: Str, input: Str) -> List<Text> {
+  known = run_command(options, input: earlier).stdout.cut_text("\nRecord of the play").0
+  result = run_command(options, input: "{earlier}{input}")
+  expect result.exit_code == 0 and result.stdout.starts_with(known)
+  printed = result.stdout.cut_text("\nRecord of the play").0
+  printed.trim_prefix(known).lines().map(line => Text(line))
+}
+
+const swaps_prompt = "Your swaps? (swap SQUARE SQUARE, swap SQUARE HEAD, reset, ready)"
+
+// With seed 26, you then wear a fool on a1 and a granny on d1, and have another of each in your
+// box.
+const to_full_box = "c1 c3\nswap a1 b1\nswap b1 e1\nready\ne1 d3\nc3 c5\nd3 e5\n"
+
+test "a swap of two faces in your box is refused, though you wear both too" with scenarios {
+  with_game(() => {
+    input = "swap fool granny\nswap a1 d1\nquit\n"
+    expect answers("--level easy --seed 26", to_full_box, input) == [
+      "Both of those heads are in your box. Name a square.",
+      swaps_prompt,
+      "Your heads: GRANNY a1, DEVIL b1, FOOL d1, WOLF e5, GRANNY in the box,",
+      "    FOOL in the box",
+      swaps_prompt,
+    ]
+  })
+}
+
+test "your earlier swaps outlast a swap that's refused for staying in your box" with scenarios {
+  with_game(() => {
+    input = "swap b1 e5\nSWAP GRANNY FOOL\nswap fool fool\nready\nquit\n"
+    lines = answers("--level easy --seed 26", to_full_box, input)
+    expect lines[..7] == [
+      "Your heads: FOOL a1, WOLF b1, GRANNY d1, DEVIL e5, GRANNY in the box,",
+      "    FOOL in the box",
+      swaps_prompt,
+      "Both of those heads are in your box. Name a square.",
+      swaps_prompt,
+      "Name two different heads.",
+      swaps_prompt,
+    ]
+    expect lines.last_items(11) == [
+      "Your box: heads GRANNY, FOOL; bodies slider, hopper",
+      "",
+      "Scene 3",
+      "     Your heads:    b1 DEVIL to WOLF, e5 WOLF to DEVIL",
+      "     Rival's heads: no change",
+      "  8. Rival: king walks b4-c3",
+      "",
+      "Scene 3 of 7, move 2 of 5. Applause: you 5, rival 2.",
+      "You threaten: nothing",
+      "Rival threatens: nothing",
+      "Your move? (FROM TO, wait, moves, help)",
+    ]
+  })
+}
+
+test "a head is in your box once you've swapped it there, until you reset" with scenarios {
+  with_game(() => {
+    input = "swap b1 fool\nswap granny devil\nswap devil wolf\nreset\nswap a1 fool\nquit\n"
+    expect answers("--level easy --seed 26", to_full_box, input) == [
+      "Your heads: FOOL a1, FOOL b1, GRANNY d1, WOLF e5, GRANNY in the box,",
+      "    DEVIL in the box",
+      swaps_prompt,
+      "Both of those heads are in your box. Name a square.",
+      swaps_prompt,
+      "Your heads: FOOL a1, FOOL b1, GRANNY d1, DEVIL e5, GRANNY in the box,",
+      "    WOLF in the box",
+      swaps_prompt,
+      "Your heads: FOOL a1, DEVIL b1, GRANNY d1, WOLF e5, GRANNY in the box,",
+      "    FOOL in the box",
+      swaps_prompt,
+      "Your heads: FOOL a1, DEVIL b1, GRANNY d1, WOLF e5, GRANNY in the box,",
+      "    FOOL in the box",
+      swaps_prompt,
+    ]
+  })
+}
+
 test "bytes that aren't text are refused like any other mistake" with scenarios {
   with_game(() => {
     result = run_command("", input: concat([[u8(0xff), 0, 27], "\r\nb1 b2\r\n"]))
