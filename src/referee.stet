@@ -43,7 +43,10 @@ fn your_puppet(stage: Stage, square: Square) -> Body {
 }
 
 pub fn check_swap(stage: Stage, first: HeadName, second: HeadName) -> Swap {
-  claim if succeeds { stage.may_swap(:you, result) }
+  claim if succeeds {
+    stage.may_swap(:you, result) and involves_your_puppet(stage, result)
+  }
+
   claim if succeeds {
     is_named(stage, result.a, first) and is_named(stage, result.b, second)
   }
@@ -77,6 +80,11 @@ pub spec fn is_named(stage: Stage, body: Body, name: HeadName) -> Bool {
     :square(square) => stage.squares[body] == square
     :face(face) => stage.heads[body].face == face
   }
+}
+
+pub spec fn involves_your_puppet(stage: Stage, swap: Swap) -> Bool {
+  (owner(swap.a) == :you and stage.squares[swap.a] is not none)
+    or (owner(swap.b) == :you and stage.squares[swap.b] is not none)
 }
 
 pub spec fn is_yours(stage: Stage, square: Square) -> Bool {

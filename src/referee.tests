@@ -1,4 +1,4 @@
-import ./helpers { at, stage_of }
+import ./helpers { at, random_stage, stage_of }
 
 // You wear two kings and a wolf, and have another wolf and a fool in your box.
 fn midgame() -> Stage {
@@ -39,4 +39,49 @@ test "each illegal swap is explained" {
     (HeadName.face(:king), "Two of your puppets wear a king head. Name a square."),
   )
   expect check_swap(midgame(), :square(at("a1")), name) fails refusal and refusal.message == message
+}
+
+// The head that a name means, from the rules' words. It's none if there's no such head, or if the
+// name could mean either of two puppets.
+fn head_meant(stage: Stage, name: HeadName) -> Body? {
+  puppets = [Body(0), 1, 2, 3, 4].filter(body => stage.squares[body] is not none)
+  match name {
+    :square(square) => copy puppets.first_where(body => stage.squares[body] == square)
+    :face(face) => {
+      in_box = stage.boxed(:you).filter(body => stage.heads[body].face == face)
+      worn = puppets.filter(body => stage.heads[body].face == face)
+      if not in_box.is_empty() { in_box[0] } else if worn.size == 1 { worn[0] } else { none }
+    }
+  }
+}
+
+test "a swap is accepted exactly when it names two of your heads, and you wear one of them" {
+  names = List.filled_by(grid.square_count, square => HeadName.square(square))
+    + Face.all.map(face => HeadName.face(face))
+  var inside_box = 0
+  for seed in 0..60 {
+    stage = random_stage(seed)
+    for first in names {
+      for second in names {
+        (some(a), some(b)) = (head_meant(stage, first), head_meant(stage, second)) else {
+          expect check_swap(stage, first, second) fails _
+          continue
+        }
+
+        if a == b {
+          expect check_swap(stage, first, second) fails Refusal {
+            message: "Name two different heads.",
+          }
+        } else if stage.boxed(:you).has(a) and stage.boxed(:you).has(b) {
+          expect check_swap(stage, first, second) fails refusal
+            and refusal.message == "Both of those heads are in your box. Name a square."
+          inside_box += 1
+        } else {
+          expect check_swap(stage, first, second) == Swap { a, b }
+        }
+      }
+    }
+  }
+
+  expect inside_box >= 10
 }

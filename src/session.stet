@@ -118,12 +118,14 @@ fn Session.obey(edit self, command: Command) -> List<Text> {
     )
   }
 
-  // A swap exchanges just the two heads that you name, and a reset takes back every swap.
+  // A swap exchanges just the two heads that you name, and you wear at least one of them. A reset
+  // takes back every swap.
   claim if succeeds and old @state is :behind_curtain(was) and command is :swap(first, second) {
     seen = was.preview().stage
     @state is :behind_curtain(now) and any swap: Swap {
       referee.is_named(seen, swap.a, first)
         and referee.is_named(seen, swap.b, second)
+        and referee.involves_your_puppet(seen, swap)
         and is_exchange(seen, now.preview().stage, swap)
     }
   }
