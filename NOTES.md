@@ -8,9 +8,6 @@
   start is fair. That makes ten heads and ten bodies, and each of the twenty exists exactly once.
 - **How does the play end?** SPEC.md doesn't say. With captures alone, both sides could run away
   forever, so there's a spotlight to fight over and a fixed number of scenes.
-- **What should `swap king wolf` do if both faces are in your box, and you wear both too?** A face
-  means the head in your box first, so it exchanges the two in the box, and nothing changes on stage.
-  It could instead be refused, or mean the two that you wear.
 - **Should the rival shuffle its heads when it sees nothing to gain?** A tie goes to "no change", so
   on easy it keeps its heads at about half of the curtains. Breaking ties at random would make it
   harder to guess, and would change the play that each seed gives.
@@ -26,6 +23,8 @@
    rises.
 6. The threats that I'm shown are exactly the captures that could be made.
 7. I always have a move, a mistyped line costs me nothing, and the play always ends.
+8. Every swap of mine that's accepted involves at least one of my puppets on stage, and a refused one
+   costs me nothing.
 
 ## Other rules
 - The spotlight is on c3 in scenes 1 to 3, on b3 in scenes 4 and 5, and on d3 in scenes 6 and 7.
@@ -37,6 +36,9 @@
   `wait`. A swap may name either head by its square or by its face.
 - If two of your puppets wear the face that a swap names, and none is in your box, you're asked for a
   square.
+- A face means the head in your box first. A swap of two different faces that are both in your box is
+  refused with "Both of those heads are in your box. Name a square.", whether or not you wear them
+  too. A puppet may still exchange its head for a twin from your box.
 - The seed would give away the rival's swaps, so it's printed only with the final record.
 - `quit` and the end of the input both print the record and exit with 0. A wrong option exits with 2,
   input that can't be read with 1, output that can't be written with 101, and a closed pipe with 141.

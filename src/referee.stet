@@ -72,6 +72,10 @@ pub fn check_swap(stage: Stage, first: HeadName, second: HeadName) -> Swap {
 
   swap = Swap { a: your_head(stage, first), b: your_head(stage, second) }
   if swap.a == swap.b { fail Refusal { message: "Name two different heads." } }
+  if stage.squares[swap.a] is none and stage.squares[swap.b] is none {
+    fail Refusal { message: "Both of those heads are in your box. Name a square." }
+  }
+
   swap
 }
 
