@@ -1,16 +1,7 @@
 # Notes
 
 ## Open questions
-- **Whose are the captured heads?** SPEC.md says that both sides rearrange "their heads, including
-  captured ones". Here a captured puppet goes into its captor's prop box, and the captor may wear its
-  head from the next curtain on. Bodies never come back.
-- **Is there one king, or one for each side?** Each side starts with the same five faces, so that the
-  start is fair. That makes ten heads and ten bodies, and each of the twenty exists exactly once.
-- **How does the play end?** SPEC.md doesn't say. With captures alone, both sides could run away
-  forever, so there's a spotlight to fight over and a fixed number of scenes.
-- **Should the rival shuffle its heads when it sees nothing to gain?** A tie goes to "no change", so
-  on easy it keeps its heads at about half of the curtains. Breaking ties at random would make it
-  harder to guess, and would change the play that each seed gives.
+None.
 
 ## Rules that must always hold
 1. Every head and every body exists exactly once, on stage or in a prop box, and no two puppets share
@@ -25,8 +16,17 @@
 7. I always have a move, a mistyped line costs me nothing, and the play always ends.
 8. Every swap of mine that's accepted involves at least one of my puppets on stage, and a refused one
    costs me nothing.
+9. Any two of my puppets may exchange heads, at every curtain.
+10. The rival tries to win in every scene, at every level. It makes a move that its search rates best,
+    so it never passes up a move that wins at once.
 
 ## Other rules
+- A captured puppet goes into its captor's box. The captor may wear the head from the next curtain
+  on, and the body never returns.
+- Each side starts with the same five faces. That makes ten heads and ten bodies.
+- The play ends as README.md says: with a third capture, or on applause after seven scenes.
+- When the rival sees nothing to gain by swapping, it may keep its heads. It's fine for the easy
+  rival to be easy to guess.
 - The spotlight is on c3 in scenes 1 to 3, on b3 in scenes 4 and 5, and on d3 in scenes 6 and 7.
 - Behind the curtain, the picture has your new heads, the rival's old ones and the coming scene's
   spotlight. In place of the threats, it lists who is in reach of whom, whatever their heads.
