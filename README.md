@@ -63,10 +63,11 @@ Each item says where its proof stops.
   square, and that's empty or has an enemy that it defeats. A line that isn't a command, or a
   command that's refused, changes nothing. The move that's made is the one in your command, and the
   rival makes one move whenever it's its turn. Reading a line as a command is only tested.
-- **Your swaps.** The check of a swap accepts any two of your puppets named by their squares, or one
-  and a head in your box, or one and a face that just one other wears, if it doesn't wear that too.
-  A swap that's accepted exchanges just the two heads that you named, at least one of which is on a
-  puppet of yours on stage, and `reset` takes back all your swaps. That the game accepts each swap that the check does is only tested.
+- **Your swaps.** At every curtain, you may swap any two of your puppets named by their squares. You
+  may also name a puppet's square and then a head in your box, or a face that just one other wears,
+  if it doesn't wear that too. A swap that's accepted exchanges just the two heads that you named,
+  at least one of which is on a puppet of yours on stage, and `reset` takes back all your swaps.
+  That a swap which names a face first is accepted when it should be is only tested.
 - **The rival's moves** are legal, and are searched at the level that the play began with. A harder
   level looks further ahead and weighs more swaps. That the rival plays well is only tested.
 - **Applause and winning.** Turns alternate, and the scenes are as long as the rules say. Applause

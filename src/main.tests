@@ -176,6 +176,22 @@ test "a head is in your box once you've swapped it there, until you reset" with 
   })
 }
 
+test "two of your puppets exchange heads at the last curtain" with scenarios {
+  with_game(() => {
+    earlier = "c1 c3\nready\nc3 e3\na1 c2\ne3 c3\nready\nc2 d4\nc3 c5\nready\n"
+      + "c5 a5\nd1 e2\nb1 a2\nready\na2 b3\nwait\nready\nwait\nwait\n"
+    lines = answers("--level easy --seed 2", earlier, "wait\nswap e1 e2\nquit\n")
+    expect lines.last_items(6) == [
+      "The rival has sealed its swaps. It leads scene 7. Applause: you 5, rival 6.",
+      "In your reach: GRANNY e2 > granny d3, DEVIL e1 > granny d3",
+      "In the rival's reach: granny d3 > GRANNY e2",
+      swaps_prompt,
+      "Your heads: FOOL b3, DEVIL e2, GRANNY e1, WOLF in the box",
+      swaps_prompt,
+    ]
+  })
+}
+
 test "bytes that aren't text are refused like any other mistake" with scenarios {
   with_game(() => {
     result = run_command("", input: concat([[u8(0xff), 0, 27], "\r\nb1 b2\r\n"]))

@@ -118,6 +118,12 @@ fn Session.obey(edit self, command: Command) -> List<Text> {
     )
   }
 
+  // At every curtain, a swap is accepted exactly when the referee allows it, and it allows any two
+  // of your puppets.
+  claim if old @state is :behind_curtain(was) and command is :swap(first, second) {
+    succeeds == (referee.check_swap(was.preview().stage, first, second) returns _)
+  }
+
   // A swap exchanges just the two heads that you name, and you wear at least one of them. A reset
   // takes back every swap.
   claim if succeeds and old @state is :behind_curtain(was) and command is :swap(first, second) {

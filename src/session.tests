@@ -281,6 +281,31 @@ test "at any curtain, each of your puppets can put on each head from your box" {
   expect tried >= 20
 }
 
+test "at every curtain, any two of your puppets can exchange heads" {
+  var scenes = Set<Int>()
+  for seed in 0..6 {
+    var session = Session.new(:easy, Side.all[seed % 2], seed), rng = random.new(seed)
+    while not session.is_over() {
+      _ = next_screen(edit session, edit rng, is_skilled: true)
+      :behind_curtain(interval) = session.state else continue
+      yours = puppets_on(interval.preview().stage).filter(puppet => puppet.is_yours())
+      for one in yours {
+        for other in yours.filter(puppet => puppet != one) {
+          var trial = copy session
+          expect trial.respond("swap {one.square()} {other.square()}")[0]
+            .starts_with("Your heads: ")
+          shown = audience.puppets(trial.respond("stage"))
+          expect shown.has(audience.Puppet { ..one, face: other.face })
+          expect shown.has(audience.Puppet { ..other, face: one.face })
+          scenes.add(interval.play.scene)
+        }
+      }
+    }
+  }
+
+  expect scenes.size == 6
+}
+
 test "the status line counts the scenes and moves, and says who leads the next scene" {
   (opener, statuses) = each(
     (
