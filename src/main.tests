@@ -192,6 +192,18 @@ test "two of your puppets exchange heads at the last curtain" with scenarios {
   })
 }
 
+test "the easy rival makes its third capture in scene 6" with scenarios {
+  with_game(() => {
+    earlier = "c1 c3\nready\nc3 a3\na3 a4\nd1 d2\nready\nd2 c3\nc3 b4\nready\n"
+      + "b1 b2\nb2 c2\nc2 b3\nready\nb3 c2\na1 b3\nready\n"
+    expect answers("--level easy --seed 10", earlier, "wait\n").last_items(3) == [
+      " 23. You:   wait",
+      " 24. Rival: granny hops e3xc2 and captures the FOOL",
+      "The rival wins: you have lost three puppets. Applause: you 5, rival 7.",
+    ]
+  })
+}
+
 test "bytes that aren't text are refused like any other mistake" with scenarios {
   with_game(() => {
     result = run_command("", input: concat([[u8(0xff), 0, 27], "\r\nb1 b2\r\n"]))

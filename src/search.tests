@@ -30,6 +30,24 @@ test "pruning doesn't change the score, or the worth of the chosen move" {
   }
 }
 
+test "at every move of a play, the chosen move is one that minimax rates best" {
+  moves_made = each(0..32)
+  var tried = 0
+  for seed in 4 * moves_made..4 * moves_made + 4 {
+    var play = Play.new(random_stage(seed), Side.all[seed % 2])
+    if play.phase() is :over(_) { continue }
+    wait_until(edit play, moves_made)
+    if play.phase() is :curtain { play.raise_curtain([], []) }
+    for depth in 1..=2 {
+      expect minimax_after(play, choice(play, depth, seed), depth) == minimax(play, depth)
+    }
+
+    tried += 1
+  }
+
+  expect tried >= 1
+}
+
 test "it takes the capture that wins" {
   stage = stage_of(
     "wolf@box fool@box king@c1 granny@d1 devil@e1",

@@ -1,5 +1,6 @@
 import ./audience
 import ./grid
+import ./helpers { stage_of, wait_until }
 import ./props
 
 fn session_after(lines: [Text], seed: Int = 1) -> Session {
@@ -304,6 +305,25 @@ test "at every curtain, any two of your puppets can exchange heads" {
   }
 
   expect scenes.size == 6
+}
+
+test "at every level and every move of a play, the rival takes a capture that wins" {
+  (level, moves_made) = (each(Level.all), each(1..32))
+
+  // The rival has two captures, and whatever head its walker on c4 wears, it beats one of your
+  // puppets. You hold every spotlight, so even on the last move only a capture wins.
+  stage = stage_of(
+    "wolf@box fool@box king@c3 granny@b3 devil@d3",
+    "wolf@a5 fool@c4 devil@c5 granny@d5 king@e5",
+  )
+  var play = Play.new(stage, if moves_made % 2 == 1 { :you } else { :rival })
+  wait_until(edit play, moves_made - 1)
+  if play.phase() is :curtain { play.raise_curtain([], []) }
+  var session = Session { ..Session.new(level, :you, moves_made), state: :on_stage(play) }
+  _ = session.respond("wait")
+  if session.state is :behind_curtain(_) { _ = session.respond("ready") }
+  expect session.play().phase() == :over(:rout(:rival))
+  expect session.play().moves_made == moves_made + 1
 }
 
 test "the status line counts the scenes and moves, and says who leads the next scene" {
