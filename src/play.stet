@@ -154,6 +154,16 @@ pub fn Play.make_move(edit self, move: Move) {
   }
 }
 
+pub fn play_after(play: Play, move: Move) -> Play {
+  proved require play.is_legal(move)
+
+  var next = copy play
+
+  // allow(slow-guard): every move that's really played should be checked against the rules.
+  next.make_move(move)
+  next
+}
+
 // A capture earns 2, and a puppet that stands in the spotlight as a scene ends earns 1.
 pub spec fn applause_earned(side: Side, before: Play, move: Move, after: Play) -> Int {
   has_captured =

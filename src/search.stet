@@ -2,7 +2,7 @@
 // heads will be worn there.
 import random { Rng }
 import ./grid { Square }
-import ./play { Move, Play, spotlight }
+import ./play { Move, Play, play_after, spotlight }
 import ./props { Side, owner }
 import ./stage { Stage }
 
@@ -17,13 +17,22 @@ const puppet_worth = 100
 // Picks at random among the moves that look best `depth` moves ahead.
 pub fn best_move(play: Play, depth: Int, edit rng: Rng) -> Move {
   require play.phase() is :turn(_), depth >= 1
-  claim play.is_legal(result)
+  claim play.is_legal(result) and is_rated_best(play, result, depth)
   claim terminates
 
   var moves = play.moves()
   rng.shuffle(edit moves)
   var best = Move.wait, best_score = -infinity
-  for move in moves {
+  for done, move in moves {
+    invariant play.is_legal(best)
+    invariant if done == 0 {
+      best_score == -infinity
+    } else {
+      best_score == move_rating(play, best, depth)
+    }
+
+    invariant every other in moves[..done] { move_rating(play, other, depth) <= best_score }
+
     score = score_move(play, move, depth, best_score, infinity)
     if score > best_score {
       best = move
@@ -32,6 +41,46 @@ pub fn best_move(play: Play, depth: Int, edit rng: Rng) -> Move {
   }
 
   best
+}
+
+// No legal move is rated higher than this one.
+pub spec fn is_rated_best(play: Play, move: Move, depth: Int) -> Bool {
+  every other: Move {
+    if play.is_legal(other) {
+      move_rating(play, other, depth) <= move_rating(play, move, depth)
+    }
+  }
+}
+
+// What the play is worth to its mover by plain minimax, with nothing pruned.
+spec fn rating(play: Play, depth: Int) -> Int {
+  claim -win <= result <= win
+  decreases (32 - play.moves_made, 2, 0)
+
+  if depth <= 0 or play.phase() is not :turn(_) { return estimate(play) }
+  top_rating(play, play.moves(), depth)
+}
+
+spec fn top_rating(play: Play, moves: [Move], depth: Int) -> Int {
+  claim -win <= result <= win
+  claim every move in moves { move_rating(play, move, depth) <= result }
+  claim moves.is_empty() or any move in moves { move_rating(play, move, depth) == result }
+  decreases (32 - play.moves_made, 1, moves.size)
+
+  last = moves.last() else return -win
+  max(top_rating(play, moves[..moves.size - 1], depth), move_rating(play, last, depth))
+}
+
+spec fn move_rating(play: Play, move: Move, depth: Int) -> Int {
+  claim -win <= result <= win
+  decreases (32 - play.moves_made, 0, 0)
+
+  if play.is_legal(move) { -rating(play_after(play, move), depth - 1) } else { -win }
+}
+
+// A score between `low` and `high` is exact. One beyond them may stop short of the exact one.
+spec fn is_within_window(score: Int, exact: Int, low: Int, high: Int) -> Bool {
+  (score <= low or score <= exact) and (score >= high or score >= exact)
 }
 
 // How good the play is for a side, if both sides make their best moves for `depth` more.
@@ -47,11 +96,18 @@ pub fn worth(play: Play, side: Side, depth: Int) -> Int {
 fn search(play: Play, depth: Int, low: Int, high: Int) -> Int {
   proved require depth >= 0 and -infinity <= low <= infinity and -infinity <= high <= infinity
   claim -infinity <= result <= infinity
+  claim if low < high { is_within_window(result, rating(play, depth), low, high) }
   decreases (32 - play.moves_made, 1)
 
   if depth == 0 or play.phase() is not :turn(_) { return estimate(play) }
   var best = -infinity
-  for move in play.moves() {
+  moves = play.moves()
+  for done, move in moves {
+    invariant if low < high { best < high and (best <= low or best <= rating(play, depth)) }
+    invariant if low < high {
+      every other in moves[..done] { move_rating(play, other, depth) <= best }
+    }
+
     best = max(best, score_move(play, move, depth, max(low, best), high))
     if best >= high { break }
   }
@@ -63,6 +119,10 @@ fn score_move(play: Play, move: Move, depth: Int, low: Int, high: Int) -> Int {
   proved require play.is_legal(move)
   proved require depth >= 1 and -infinity <= low <= infinity and -infinity <= high <= infinity
   claim -infinity <= result <= infinity
+  claim if low < high {
+    is_within_window(result, move_rating(play, move, depth), low, high)
+  }
+
   decreases (32 - play.moves_made, 0)
 
   var next = copy play

@@ -6,7 +6,7 @@ import ./command { Command, Topic }
 import ./guide
 import ./interval { Interval }
 import ./level { Level }
-import ./play { Move, Play, scene_count, scene_length }
+import ./play { Move, Play, play_after, scene_count, scene_length }
 import ./props { Side }
 import ./record
 import ./referee { Refusal }
@@ -266,16 +266,6 @@ fn perform(play: Play, move: Move, edit lines: List<Text>) -> Play {
 
   next = play_after(play, move)
   lines += record.move_lines(play, move, next)
-  next
-}
-
-fn play_after(play: Play, move: Move) -> Play {
-  proved require play.is_legal(move)
-
-  var next = copy play
-
-  // allow(slow-guard): every move that's really played should be checked against the rules.
-  next.make_move(move)
   next
 }
 
