@@ -68,8 +68,10 @@ Each item says where its proof stops.
   if it doesn't wear that too. A swap that's accepted exchanges just the two heads that you named,
   at least one of which is on a puppet of yours on stage, and `reset` takes back all your swaps.
   That a swap which names a face first is accepted when it should be is only tested.
-- **The rival's moves** are legal, and are searched at the level that the play began with. A harder
-  level looks further ahead and weighs more swaps. That the rival plays well is only tested.
+- **The rival's moves** are legal. In every scene, each is one that plain minimax rates best, at the
+  depth of the level that the play began with, so the rival never passes up a move that wins at once.
+  A harder level looks further ahead and weighs more swaps. That it judges an unfinished play well,
+  and chooses good swaps, is only tested.
 - **Applause and winning.** Turns alternate, and the scenes are as long as the rules say. Applause
   rises only by 2 for a capture and 1 for standing in that scene's spotlight as it ends. Three
   captures win at once. Otherwise the play is over after 32 moves, and more applause wins or a tie
@@ -83,8 +85,10 @@ Each item says where its proof stops.
   and the breaking of long lines. In random plays, a model that only reads the screen works out the
   threats from the picture, and they have to be the ones that are listed. It also acts out the
   record, which has to give the stage, and checks each spotlight that's named against the record.
-- So are the opening position, the options and the exit codes.
-- The search is compared with plain minimax. Normal has to beat easy in self-play, and hard has to
-  find a win that the others miss. `stet run slow/levels.stet` checks that hard beats normal, which
-  takes about three minutes, so the gate leaves it out.
+- Every pair of names in a swap is tried on random stages, and has to be accepted or refused as the
+  rules say.
+- The opening position, the options and the exit codes are tested.
+- Normal has to beat easy in self-play, and hard has to find a win that the others miss.
+  `stet run slow/levels.stet` checks that hard beats normal, which takes about three minutes, so the
+  gate leaves it out. The scores that the rival weighs its swaps by are compared with plain minimax.
 - Every move and swap is also checked against the rules as the program runs.

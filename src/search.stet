@@ -52,9 +52,31 @@ pub spec fn is_rated_best(play: Play, move: Move, depth: Int) -> Bool {
   }
 }
 
+// However the search weighs the stage, a move that it rates best never passes up a win.
+pub proof fn best_move_takes_a_win(play: Play, best: Move, other: Move, depth: Int) {
+  require play.is_legal(best) and is_rated_best(play, best, depth)
+
+  claim if wins_at_once(play, other) { wins_at_once(play, best) }
+
+  only_a_win_gets_top_marks(play, best, depth)
+  only_a_win_gets_top_marks(play, other, depth)
+}
+
+// A later win is rated lower, and so is any estimate of a play that isn't over.
+proof fn only_a_win_gets_top_marks(play: Play, move: Move, depth: Int) {
+  claim wins_at_once(play, move) == (move_rating(play, move, depth) == win - play.moves_made - 1)
+}
+
+spec fn wins_at_once(play: Play, move: Move) -> Bool {
+  play.is_legal(move)
+    and play_after(play, move).phase() is :over(:rout(winner) | :more_applause(winner))
+    and winner == play.mover()
+}
+
 // What the play is worth to its mover by plain minimax, with nothing pruned.
 spec fn rating(play: Play, depth: Int) -> Int {
-  claim -win <= result <= win
+  claim result.abs() <= win - play.moves_made
+  claim if play.phase() is not :over(_) { result.abs() < win - play.moves_made }
   decreases (32 - play.moves_made, 2, 0)
 
   if depth <= 0 or play.phase() is not :turn(_) { return estimate(play) }
@@ -62,7 +84,7 @@ spec fn rating(play: Play, depth: Int) -> Int {
 }
 
 spec fn top_rating(play: Play, moves: [Move], depth: Int) -> Int {
-  claim -win <= result <= win
+  claim -win <= result < win - play.moves_made
   claim every move in moves { move_rating(play, move, depth) <= result }
   claim moves.is_empty() or any move in moves { move_rating(play, move, depth) == result }
   decreases (32 - play.moves_made, 1, moves.size)
@@ -72,7 +94,7 @@ spec fn top_rating(play: Play, moves: [Move], depth: Int) -> Int {
 }
 
 spec fn move_rating(play: Play, move: Move, depth: Int) -> Int {
-  claim -win <= result <= win
+  claim if play.is_legal(move) { result.abs() < win - play.moves_made } else { result == -win }
   decreases (32 - play.moves_made, 0, 0)
 
   if play.is_legal(move) { -rating(play_after(play, move), depth - 1) } else { -win }

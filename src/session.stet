@@ -51,6 +51,13 @@ pub fn Session.new(level: Level, opener: Side, seed: Int) -> Session {
   claim never panics except ["deep recursion"]
   claim terminates
   claim result.level == level
+  claim follows_rivals_turn(
+    Play.new(Stage.opening(), opener),
+    level,
+    ["Scene 1"],
+    result.state,
+    result.record,
+  )
   claim before search.best_move(_, depth, _) { depth == level.move_depth }
 
   var rng = random.new(seed), lines: List<Text> = ["Scene 1"]
@@ -112,6 +119,7 @@ fn Session.obey(edit self, command: Command) -> List<Text> {
     next = interval.finish()
     follows_rivals_turn(
       next,
+      @level,
       old @record + record.scene_lines(interval.play.stage, next),
       @state,
       @record,
@@ -195,11 +203,24 @@ spec fn move_named(command: Command, play: Play) -> Move? {
 
 spec fn is_answered(play: Play, move: Move, known: [Text], now: Session) -> Bool {
   next = play_after(play, move)
-  follows_rivals_turn(next, known + record.move_lines(play, move, next), now.state, now.record)
+  follows_rivals_turn(
+    next,
+    now.level,
+    known + record.move_lines(play, move, next),
+    now.state,
+    now.record,
+  )
 }
 
-// If it was the rival's turn, it has made one legal move, and that's recorded. Nothing else is new.
-spec fn follows_rivals_turn(was: Play, known: [Text], state: State, lines: [Text]) -> Bool {
+// If it was the rival's turn, it has made one legal move that its level's search rates best, and
+// that's recorded. Nothing else is new.
+spec fn follows_rivals_turn(
+  was: Play,
+  level: Level,
+  known: [Text],
+  state: State,
+  lines: [Text],
+) -> Bool {
   now = match state {
     :on_stage(play) => play
     :behind_curtain(interval) => interval.play
@@ -208,6 +229,7 @@ spec fn follows_rivals_turn(was: Play, known: [Text], state: State, lines: [Text
   if was.phase() != :turn(:rival) { return now == was and lines == known }
   any move: Move {
     was.is_legal(move)
+      and search.is_rated_best(was, move, level.move_depth)
       and now == play_after(was, move)
       and lines == known + record.move_lines(was, move, now)
   }
@@ -245,7 +267,7 @@ fn Session.take_your_turn(edit self, play: Play, move: Move) {
 // Carries on from `play` until the player is needed, and adds what happens to the record's lines.
 fn give_rival_its_turn(play: Play, level: Level, edit rng: Rng, edit lines: List<Text>) -> State {
   claim is_up_to_you(result)
-  claim follows_rivals_turn(play, old lines, result, lines)
+  claim follows_rivals_turn(play, level, old lines, result, lines)
 
   latest = if play.phase() == :turn(:rival) {
     perform(play, search.best_move(play, level.move_depth, edit rng), edit lines)
