@@ -58,8 +58,9 @@ pub proof fn best_move_takes_a_win(play: Play, best: Move, other: Move, depth: I
 
   claim if wins_at_once(play, other) { wins_at_once(play, best) }
 
-  only_a_win_gets_top_marks(play, best, depth)
+  // The winning move gets top marks, so the best one does too, and so it wins.
   only_a_win_gets_top_marks(play, other, depth)
+  only_a_win_gets_top_marks(play, best, depth)
 }
 
 // A later win is rated lower, and so is any estimate of a play that isn't over.
