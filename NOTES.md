@@ -19,6 +19,12 @@ None.
 9. Any two of my puppets may exchange heads, at every curtain.
 10. The rival tries to win in every scene, at every level. It makes a move that its search rates best,
     so it never passes up a move that wins at once.
+11. An outlook is a promise. If I make that move and then always pick from the hint's top line, the
+    scene ends at least that well for me, whatever the rival does. It's the best result of which
+    that's true, at every level.
+12. Asking changes nothing. The same options, seed and other lines give the same play with or without
+    `hint`, `notes` and `--notes`.
+13. The prompter never gives away the rival's sealed swaps.
 
 ## Other rules
 - A captured puppet goes into its captor's box. The captor may wear the head from the next curtain
@@ -39,6 +45,17 @@ None.
 - A face means the head in your box first. A swap of two different faces that are both in your box is
   refused with "Both of those heads are in your box. Name a square.", whether or not you wear them
   too. A puppet may still exchange its head for a twin from your box.
+- `hint` and `notes` take two seconds at most, and are followed by the usual prompt.
+- A hint in a scene lists every legal move once, with a line for each outlook, best first. Within a
+  line, moves go alphabetically by the square that they leave and then by the one that they reach,
+  with `wait` last. A win is best and a loss is worst, however soon they come.
+- A hint behind the curtain counts heads on stage and in the boxes alike, and lists them in the order
+  king, wolf, granny, fool, devil. Its chances count twins as separate heads, don't depend on who
+  leads the scene, and are rounded down to a whole percent.
+- Notes go in the order of play, and are numbered and padded as in the record. Each gives the whole
+  top line of the hint at that moment. If there are none, just "No notes." is printed.
+- With `--notes`, a blank line and the notes follow the final record, whether the play finishes, you
+  quit or the input ends. Input that can't be read gets neither the record nor the notes.
 - The seed would give away the rival's swaps, so it's printed only with the final record.
 - `quit` and the end of the input both print the record and exit with 0. A wrong option exits with 2,
   input that can't be read with 1, output that can't be written with 101, and a closed pipe with 141.
