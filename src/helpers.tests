@@ -56,3 +56,11 @@ pub fn wait_until(edit play: Play, moves_made: Int) {
     play.make_move(:wait)
   }
 }
+
+// A play in which it's your turn once both sides have waited for this many moves.
+pub fn your_turn(stage: Stage, moves_made: Int) -> Play {
+  var play = Play.new(stage, if moves_made % 2 == 0 { :you } else { :rival })
+  wait_until(edit play, moves_made)
+  if play.phase() is :curtain { play.raise_curtain([], []) }
+  play
+}
