@@ -284,6 +284,20 @@ pub fn Stage.holder(self, body: Body) -> Side {
   if @squares[body] is none { owner(body).other() } else { owner(body) }
 }
 
+// The bodies whose heads a side holds, on stage or in its box.
+pub fn Stage.held_by(self, side: Side) -> List<Body> {
+  claim every body in 0..body_count {
+    result.count_of(body) == if @holder(body) == side { 1 } else { 0 }
+  }
+
+  var bodies = List<Body>()
+  for body in 0..body_count {
+    if @holder(body) == side { bodies.push(body) }
+  }
+
+  bodies
+}
+
 // Exchanges the heads of two bodies, each of which may be on stage or in a box.
 pub data Swap { a: Body, b: Body }
 
