@@ -10,6 +10,7 @@ test "a swap names heads by square or by face" {
 test "single words" {
   expect parse("wait") == :wait and parse("pass") == :wait and parse(" QUIT ") == :quit
   expect parse("help") == :show(:help) and parse("Record") == :show(:record)
+  expect parse("HINT") == :show(:hint)
   expect parse("reset") == :reset and parse("ready") == :ready
 }
 

@@ -9,9 +9,14 @@ pub fn help() -> List<Text> {
       b1 b2         move a puppet, or capture with it
       wait          let your turn go by
       moves         list your legal moves
+      hint          give each move's outlook: the best result that you can be
+                    sure of as this scene ends, as a win, a draw, a loss or your
+                    lead in applause. It doesn't look past the curtain.
     Behind the curtain
       swap a1 c1    exchange the heads of two of your puppets
       swap a1 fool  give a puppet that head, from your box if one is there
+      hint          weigh your heads against the rival's, and give each side's
+                    chance of a threat if the rival's are dealt at random
       reset         take back all of these swaps
       ready         raise the curtain
     At any time

@@ -52,7 +52,7 @@ test "it prints just what a session with its options answers" with scenarios {
 
 test "every line fits in 80 columns" with scenarios {
   with_game(() => {
-    input = "rules\nhelp\nmoves\n" + "wait\nswap king wolf\nready\n".repeat(40)
+    input = "rules\nhelp\nmoves\n" + "hint\nwait\nswap king wolf\nready\n".repeat(40)
     output = run_command("--seed {each(0..3)}", input: input).stdout
     expect output.lines().filter(line => line.size > 80) == []
   })
@@ -89,7 +89,7 @@ fn conversation(seed: Int, input: Str) -> Text {
 test "seeds that differ only in the rival's swaps print the same until ready" with scenarios {
   with_game(() => {
     // With every seed, the rival answers `wait` by sliding into the spotlight.
-    input = "wait\nswap a1 c3\nswap king fool\nmoves\nrecord\nstage\nreset\ndance\n"
+    input = "wait\nswap a1 c3\nswap king fool\nmoves\nrecord\nstage\nhint\nreset\ndance\n"
     seed = each(1..=3)
     expect conversation(seed, input) == conversation(0, input)
     expect conversation(seed, input + "ready\n") != conversation(0, input + "ready\n")
@@ -216,5 +216,140 @@ test "a wrong option exits with 2" with scenarios {
     expect run_command("--level impossible").exit_code == 2
     expect run_command("--seed many").exit_code == 2
     expect run_command("--help").stdout.contains("--level")
+  })
+}
+
+const move_prompt = "Your move? (FROM TO, wait, moves, help)"
+
+test "a hint lists every move under its outlook, and a long line breaks" with scenarios {
+  with_game(() => {
+    expect answers("--seed 2", "", "hint\n") == [
+      "Outlooks for scene 1:",
+      "  +1: c1-c3",
+      "  -1: a1-b3, b1-a2, b1-b2, b1-c2, c1-c2, d1-d2, d1-e2, e1-c2, e1-d3, wait",
+      "  -2: a1-c2, c1-c4, d1-c2",
+      move_prompt,
+    ]
+    expect answers("--seed 2", "c1 c3\nswap a1 c3\nready\n", "hint\n") == [
+      "Outlooks for scene 2:",
+      "  +1: b1-b2, b1-c2, d1-c2, d1-d2, e1-d3",
+      "  0: a1-b3, b1-a2, b1-c1, c3-a3, c3-b3, c3-c1, c3-c2, c3-c4, c3-d3, c3-e3,",
+      "      d1-c1, d1-e2, e1-c2, wait",
+      "  -1: a1-c2",
+      move_prompt,
+    ]
+  })
+}
+
+test "a capture is listed by its squares, among the other moves" with scenarios {
+  with_game(() => {
+    earlier = "d1 d2\nready\ne1 c2\nc1 d1\nready\n"
+    expect answers("--level hard --seed 1 --second", earlier, "hint\n") == [
+      "Outlooks for scene 3:",
+      "  -2: c2-e3",
+      "  -3: b1-b2, c2-d4",
+      "  -4: b1-a2, c2-b4",
+      "  -5: b1-c1, c2-a3, c2-e1, d1-c1, d2-c1, d2xd3, d2-e1, d2-e2, d2-e3, wait",
+      "  -7: d1-e1",
+      move_prompt,
+    ]
+  })
+}
+
+// With seed 80, you can then be sure of a win.
+const to_scene_four = "c1 c3\nready\nc3 c5\nd1 c2\nb1 b2\nready\nb2 a3\na3 b4\nready\n"
+
+test "a hint puts a win above any lead, and a loss below" with scenarios {
+  with_game(() => {
+    expect answers("--seed 80", to_scene_four, "hint\n") == [
+      "Outlooks for scene 4:",
+      "  win: b4xa5, b4xc4, c2-d1, c2-d2",
+      "  +2: b4-b3, c2-b1, c2-b2, c2-c1",
+      "  +1: b4-a3, b4-a4, b4-c3, wait",
+      "  loss: a1-b3, b4-b5, b4-c5, c2-b3, c2-c3, c2-d3",
+      move_prompt,
+    ]
+    expect answers("--seed 80", "{to_scene_four}b4 b3\n", "hint\n") == [
+      "Outlooks for scene 4:",
+      "  +2: c2-d1, c2-d2",
+      "  +1: b3-b4",
+      "  0: b3-a2, b3-a3, b3-a4, b3-b2, b3-c3, b3-c4, c2-b1, c2-b2, c2-c1, wait",
+      "  loss: c2-c3, c2-d3",
+      move_prompt,
+    ]
+  })
+}
+
+// This is for the easy rival, when it opens with seed 69.
+const to_last_scene = "d1 d2\nready\nd2 e2\nc1 c3\nswap a1 e1\nswap e1 e2\nready\n"
+  + "c3 a3\na3 a5\nb1 c1\nready\nc1 b1\na5 b5\nready\nb5 b4\nb1 c2\nc2 b1\nready\n"
+  + "e2 d1\nb1 c2\nready\n"
+
+test "in the last scene, each outlook is a win, a draw or a loss" with scenarios {
+  with_game(() => {
+    expect answers("--level easy --seed 69 --second", to_last_scene, "hint\n") == [
+      "Outlooks for scene 7:",
+      "  win: c2-c3, c2-d3, e1-d3",
+      "  draw: c2-b1, c2-b2, c2-b3, c2-c1, c2-d2, d1-c1, d1-d2, d1-e2, wait",
+      "  loss: a1-b3",
+      move_prompt,
+    ]
+  })
+}
+
+test "behind the curtain, a hint weighs your heads against the rival's" with scenarios {
+  with_game(() => {
+    hint: List<Text> = [
+      "The rival holds: king, wolf, granny, fool, devil",
+      "  KING beats 2 and loses to 2",
+      "  WOLF beats 2 and loses to 2",
+      "  GRANNY beats 2 and loses to 2",
+      "  FOOL beats 2 and loses to 2",
+      "  DEVIL beats 2 and loses to 2",
+      "Chance of a threat as the curtain rises: you 40%, rival 70%.",
+      swaps_prompt,
+    ]
+    expect answers("--seed 2", "c1 c3\n", "hint\n") == hint
+    expect answers("--seed 2", "c1 c3\nswap a1 c3\n", "HINT\n") == hint
+  })
+}
+
+// The normal rival then holds both fools, when it opens with seed 87.
+const to_lost_fool = "d1 d2\nswap b1 c1\nswap e1 d2\nready\na1 c2\nd2 c3\n"
+
+test "the chances follow your swaps, and a reset" with scenarios {
+  with_game(() => {
+    options = "--seed 87 --second"
+    hint = answers(options, to_lost_fool, "hint\n")
+    expect hint == [
+      "The rival holds: king, wolf, granny, fool, fool, devil",
+      "  KING beats 2 and loses to 3",
+      "  WOLF beats 3 and loses to 2",
+      "  GRANNY beats 3 and loses to 2",
+      "  DEVIL beats 2 and loses to 3",
+      "Chance of a threat as the curtain rises: you 66%, rival 50%.",
+      swaps_prompt,
+    ]
+    expect answers(options, "{to_lost_fool}swap c3 wolf\n", "hint\n")
+      == hint[..5] + ["Chance of a threat as the curtain rises: you 56%, rival 33%.", swaps_prompt]
+    expect answers(options, "{to_lost_fool}swap c3 wolf\nreset\n", "hint\n") == hint
+  })
+}
+
+test "a hint counts the heads in both boxes, and gives your twins one line" with scenarios {
+  with_game(() => {
+    (options, earlier) = ("--level easy --seed 79 --second", "b1 b2\nready\nd1 c1\ne1 d3\n")
+    hint = answers(options, earlier, "hint\n")
+    expect hint == [
+      "The rival holds: king, king, wolf, granny, devil",
+      "  WOLF beats 1 and loses to 3",
+      "  GRANNY beats 1 and loses to 3",
+      "  FOOL beats 3 and loses to 2",
+      "  DEVIL beats 3 and loses to 1",
+      "Chance of a threat as the curtain rises: you 85%, rival 55%.",
+      swaps_prompt,
+    ]
+    expect answers(options, "{earlier}swap d3 fool\n", "hint\n")
+      == hint[..5] + ["Chance of a threat as the curtain rises: you 90%, rival 70%.", swaps_prompt]
   })
 }

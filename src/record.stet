@@ -9,15 +9,23 @@ fn side_name(side: Side) -> Str {
   if side == :you { "You" } else { "Rival" }
 }
 
+// Such as "c1-c3", "c1xc5" or "wait", for a move that hasn't been made yet.
+pub fn notation(stage: Stage, move: Move) -> Text {
+  proved require if move is :step(step) { stage.squares[step.body] is not none }
+
+  :step(step) = move else return "wait"
+  from = stage.squares[step.body] else panic("only a puppet on stage can move")
+  "{grid.name(from)}{if stage.occupant(step.to) is none { "-" } else { "x" }}{grid.name(step.to)}"
+}
+
 // Such as "KING slides c1-c3", for a move that hasn't been made yet.
 pub fn describe_move(stage: Stage, move: Move) -> Text {
   proved require if move is :step(step) { stage.squares[step.body] is not none }
 
   :step(step) = move else return "wait"
-  from = stage.squares[step.body] else panic("only a puppet on stage can move")
-  start = "{face_name(stage, step.body)} {gait(step.body).name} {grid.name(from)}"
-  victim = stage.occupant(step.to) else return "{start}-{grid.name(step.to)}"
-  "{start}x{grid.name(step.to)} and captures the {face_name(stage, victim)}"
+  action = "{face_name(stage, step.body)} {gait(step.body).name} {notation(stage, move)}"
+  victim = stage.occupant(step.to) else return action
+  "{action} and captures the {face_name(stage, victim)}"
 }
 
 // Each puppet of a side whose face has changed, such as "c3 KING to FOOL".

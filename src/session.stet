@@ -7,6 +7,7 @@ import ./guide
 import ./interval { Interval }
 import ./level { Level }
 import ./play { Move, Play, play_after, scene_count, scene_length }
+import ./prompter
 import ./props { Side }
 import ./record
 import ./referee { Refusal }
@@ -240,6 +241,10 @@ fn Session.show(self, topic: Topic) -> List<Text> {
     :stage => return @screen(news: [])
     :moves => view.your_moves(@scene_in_progress().stage)
     :record => @record
+    :hint => match @state {
+      :on_stage(play) => prompter.hint_on_moves(play)
+      :behind_curtain(interval) => prompter.hint_on_heads(interval.preview().stage)
+    }
     :rules => guide.rules()
     :help => guide.help()
   }

@@ -7,7 +7,7 @@ import ./stage { Clash, Stage }
 const screen_width = 80
 const cell_width = 6  // This fits "granny" and "slides".
 
-fn in_case_of(side: Side, word: Str) -> Text {
+pub fn in_case_of(side: Side, word: Str) -> Text {
   if side == :you { word.upper_ascii() } else { word }
 }
 
