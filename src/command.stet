@@ -5,7 +5,7 @@ import ./props { Face }
 // A head is named by the square where it's worn, or by its face.
 pub type HeadName = square(Square) | face(Face)
 
-pub type Topic = moves | stage | record | hint | rules | help
+pub type Topic = moves | stage | record | hint | notes | rules | help
 
 pub type Command =
   | step(from: Square, to: Square)

@@ -10,7 +10,7 @@ test "a swap names heads by square or by face" {
 test "single words" {
   expect parse("wait") == :wait and parse("pass") == :wait and parse(" QUIT ") == :quit
   expect parse("help") == :show(:help) and parse("Record") == :show(:record)
-  expect parse("HINT") == :show(:hint)
+  expect parse("HINT") == :show(:hint) and parse("Notes") == :show(:notes)
   expect parse("reset") == :reset and parse("ready") == :ready
 }
 

@@ -22,6 +22,7 @@ pub fn help() -> List<Text> {
     At any time
       stage         show the stage and the threats again
       record        show the play so far
+      notes         list your moves so far whose outlook was worse than the best
       rules, help, quit
     """.lines()
     .map(line => Text(line))

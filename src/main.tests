@@ -52,7 +52,7 @@ test "it prints just what a session with its options answers" with scenarios {
 
 test "every line fits in 80 columns" with scenarios {
   with_game(() => {
-    input = "rules\nhelp\nmoves\n" + "hint\nwait\nswap king wolf\nready\n".repeat(40)
+    input = "rules\nhelp\nmoves\n" + "hint\nwait\nnotes\nswap king wolf\nready\n".repeat(40)
     output = run_command("--seed {each(0..3)}", input: input).stdout
     expect output.lines().filter(line => line.size > 80) == []
   })
@@ -89,7 +89,7 @@ fn conversation(seed: Int, input: Str) -> Text {
 test "seeds that differ only in the rival's swaps print the same until ready" with scenarios {
   with_game(() => {
     // With every seed, the rival answers `wait` by sliding into the spotlight.
-    input = "wait\nswap a1 c3\nswap king fool\nmoves\nrecord\nstage\nhint\nreset\ndance\n"
+    input = "wait\nswap a1 c3\nswap king fool\nmoves\nrecord\nstage\nhint\nnotes\nreset\ndance\n"
     seed = each(1..=3)
     expect conversation(seed, input) == conversation(0, input)
     expect conversation(seed, input + "ready\n") != conversation(0, input + "ready\n")
@@ -351,5 +351,37 @@ test "a hint counts the heads in both boxes, and gives your twins one line" with
     ]
     expect answers(options, "{earlier}swap d3 fool\n", "hint\n")
       == hint[..5] + ["Chance of a threat as the curtain rises: you 90%, rival 70%.", swaps_prompt]
+  })
+}
+
+test "notes list the moves that were worse than the best, asked about or not" with scenarios {
+  with_game(() => {
+    earlier = "d1 d2\nready\ne1 c2\nc1 d1\nready\nhint\nd1 e1\n"
+    expect answers("--level hard --seed 1 --second", earlier, "notes\n") == [
+      "Notes on your moves:",
+      "  4. e1-c2 (-4). Best (-2): b1-a2, b1-c2",
+      "  8. d1-e1 (-7). Best (-2): c2-e3",
+      move_prompt,
+    ]
+    expect answers("--seed 80", "{to_scene_four}hint\nb4 b3\n", "notes\n") == [
+      "Notes on your moves:",
+      "  7. b1-b2 (+1). Best (+2): c2-c3",
+      " 13. b4-b3 (+2). Best (win): b4xa5, b4xc4, c2-d1, c2-d2",
+      move_prompt,
+    ]
+  })
+}
+
+test "there are no notes before a move, or if each was among the best" with scenarios {
+  with_game(() => {
+    expect answers("--seed 2", "", "notes\n") == ["No notes.", move_prompt]
+    expect answers("--seed 87 --second", to_lost_fool, "notes\n") == ["No notes.", swaps_prompt]
+  })
+}
+
+test "a wait gets a note, and a move that was refused doesn't" with scenarios {
+  with_game(() => {
+    expect answers("--seed 2", "b1 b3\nwait\nwait\n", "notes\n")
+      == ["Notes on your moves:", "  1. wait (-1). Best (+1): c1-c3", swaps_prompt]
   })
 }

@@ -1,4 +1,5 @@
-// Advises you on your moves and your heads. It's given only what you can see.
+// Advises you on your moves and your heads, and gives notes afterward. It's given only what you can
+// see.
 import ./odds
 import ./outlook { Outlook, merit, outlook_of }
 import ./play { Move, Play }
@@ -65,4 +66,27 @@ pub fn hint_on_heads(stage: Stage) -> List<Text> {
 // They go in the order of the circle, and twins are both listed.
 fn faces_held(stage: Stage, side: Side) -> List<Face> {
   stage.held_by(side).map(body => stage.heads[body].face).sorted_by(face => Int(face))
+}
+
+// A move that you made, and the play that you made it in. It's only judged if you ask for notes.
+pub type Turn { pub readonly play: Play, pub readonly move: Move }
+  claim @play.phase() == :turn(:you) and @play.is_legal(@move)
+
+pub fn Turn.new(play: Play, move: Move) -> Turn {
+  proved require play.phase() == :turn(:you) and play.is_legal(move)
+
+  Turn { play, move }
+}
+
+pub fn notes(turns: [Turn]) -> List<Text> {
+  lines = turns.filter_map(note_on)
+  if lines.is_empty() { ["No notes."] } else { [Text("Notes on your moves:")] + lines }
+}
+
+fn note_on(turn: Turn) -> Text? {
+  Turn { play, move } = turn
+  (outlook, best) = (outlook_of(play, move), tiers(play)[0])
+  if outlook == best.outlook { return none }
+  made = "{record.move_number(play)} {record.notation(play.stage, move)} ({describe(outlook)})"
+  "{made}. Best ({describe(best.outlook)}): {list_moves(play.stage, best.moves)}"
 }

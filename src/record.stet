@@ -49,13 +49,15 @@ table describe_ending(ending: Ending) -> Str {
   :draw                  => "It's a draw."
 }
 
+// Such as " 13.", for the move that's about to be made.
+pub fn move_number(play: Play) -> Text { "{play.moves_made + 1}.".pad_start(4) }
+
 // The lines for a move, and for the curtain or the ending that it brought about.
 pub fn move_lines(before: Play, move: Move, after: Play) -> List<Text> {
   proved require before.is_legal(move)
 
-  number = "{after.moves_made}".pad_start(3)
   mover = "{side_name(before.mover())}:".pad_end(6)
-  var lines: List<Text> = ["{number}. {mover} {describe_move(before.stage, move)}"]
+  var lines: List<Text> = ["{move_number(before)} {mover} {describe_move(before.stage, move)}"]
   if after.moves_left_in_scene() == 0 { lines.push("     {curtain_line(after)}") }
   if after.phase() is :over(ending) { lines.push("{describe_ending(ending)} {view.score(after)}") }
   lines

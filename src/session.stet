@@ -7,7 +7,7 @@ import ./guide
 import ./interval { Interval }
 import ./level { Level }
 import ./play { Move, Play, play_after, scene_count, scene_length }
-import ./prompter
+import ./prompter { Turn }
 import ./props { Side }
 import ./record
 import ./referee { Refusal }
@@ -22,6 +22,7 @@ pub type Session {
   rng: Rng,
   state: State,
   pub readonly record: List<Text>,
+  pub readonly turns: List<Turn> = [],
   has_quit: Bool = false,
 }
   claim is_up_to_you(@state)
@@ -245,6 +246,7 @@ fn Session.show(self, topic: Topic) -> List<Text> {
       :on_stage(play) => prompter.hint_on_moves(play)
       :behind_curtain(interval) => prompter.hint_on_heads(interval.preview().stage)
     }
+    :notes => prompter.notes(@turns)
     :rules => guide.rules()
     :help => guide.help()
   }
@@ -265,6 +267,7 @@ fn Session.interval(self) -> Interval {
 fn Session.take_your_turn(edit self, play: Play, move: Move) {
   proved require @state == :on_stage(play) and play.is_legal(move)
 
+  @turns.push(Turn.new(play, move))
   next = perform(play, move, edit @record)
   @state = give_rival_its_turn(next, @level, edit @rng, edit @record)
 }

@@ -64,6 +64,7 @@ test "each topic can be shown, and costs no turn" {
     ("stage", "Your box: empty"),
     ("record", "Scene 1"),
     ("hint", "  +1: c1-c3"),
+    ("notes", "No notes."),
     ("rules", "  king   beats wolf, granny"),
     ("help", "Behind the curtain"),
   )
@@ -102,7 +103,7 @@ fn random_line(edit rng: Rng) -> Text {
 
 // Every kind of command but `ready`, with every head's name, and some lines that aren't commands.
 fn lines_behind_the_curtain(stage: Stage) -> List<Text> {
-  topics: List<Text> = ["stage", "moves", "record", "hint", "rules", "help"]
+  topics: List<Text> = ["stage", "moves", "record", "hint", "notes", "rules", "help"]
   var lines = topics + ["", "dance", "wait", "b1 b2"]
   squares = stage.squares.filter_map(place => place.map(grid.name))
   heads = squares + props.Face.all.map(face => Text(face.name))
