@@ -5,6 +5,7 @@ import ./casting
 import ./guide
 import ./interval
 import ./level { Level }
+import ./prompter
 import ./session { Session }
 import ./view
 
@@ -17,6 +18,7 @@ data Options {
   level: Level = :normal,  // how hard the rival tries
   second: Bool,            // let the rival move first
   seed: Int?,              // make the rival's choices repeatable
+  notes: Bool,             // follow the final record with notes on your moves
 }
 
 Options is cli.Cli { level as "--level", seed as "--seed N" }
@@ -45,5 +47,6 @@ fn main() -> u8 {
   // The seed gives away the rival's swaps, so it's only shown afterward.
   Console.print("\nRecord of the play (level {options.level.name}, seed {seed})")
   print_lines(session.record)
+  if options.notes { print_lines([Text("")] + prompter.notes(session.turns)) }
   0
 }

@@ -385,3 +385,49 @@ test "a wait gets a note, and a move that was refused doesn't" with scenarios {
       == ["Notes on your moves:", "  1. wait (-1). Best (+1): c1-c3", swaps_prompt]
   })
 }
+
+// What `--notes` adds at the end of the output, which is otherwise the same.
+fn final_notes(options: Str, input: Str) -> List<Text> {
+  plain = run_command(options, input: input).stdout
+  result = run_command("{options} --notes", input: input)
+  expect result.exit_code == 0 and result.stdout.starts_with(plain)
+  result.stdout.trim_prefix(plain).lines().map(line => Text(line))
+}
+
+test "--notes adds the notes when the play finishes" with scenarios {
+  with_game(() => {
+    expect final_notes("--level easy --seed 69 --second", "{to_last_scene}c2 d3\nd3 d4\ne1 d3\n")
+      == [
+        "",
+        "Notes on your moves:",
+        " 14. c1-b1 (-2). Best (-1): c1-c2, c1-d2",
+        " 18. b5xb4 (-1). Best (+1): e2-d1",
+      ]
+
+    // Move 10 isn't listed, since every move lost by then.
+    input = "d1 d2\nready\nd2 d3\nb1 c1\nswap c1 devil\nready\nc1 c2\nc2 b1\n"
+    expect final_notes("--seed 213 --second", input) == [
+      "",
+      "Notes on your moves:",
+      "  4. d2-d3 (-4). Best (-2): b1-b2, b1-c2",
+      "  8. c1-c2 (loss). Best (-2): c1-b2, c1-d2",
+    ]
+  })
+}
+
+test "--notes adds the notes when you quit, or the input ends" with scenarios {
+  with_game(() => {
+    expect final_notes("--seed 87 --second", "{to_lost_fool}notes\nquit\n") == ["", "No notes."]
+    expect final_notes("--level easy --seed 4", "") == ["", "No notes."]
+    expect final_notes("--seed 2", each("wait\n", "wait\nquit\n"))
+      == ["", "Notes on your moves:", "  1. wait (-1). Best (+1): c1-c3"]
+  })
+}
+
+test "help explains the prompter's commands, and --help gives its option" with scenarios {
+  with_game(() => {
+    commands = answers("--seed 1", "", "help\n").filter_map(line => line.words().first())
+    expect commands.count(word => word == "hint") == 2 and commands.has("notes")
+    expect run_command("--help").stdout.contains("--notes")
+  })
+}
