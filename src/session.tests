@@ -380,6 +380,114 @@ test "the side that's said to lead a scene makes its first move" {
   }
 }
 
+// Each line of a scene's hint as it's printed, such as ("+1", ["b1-b2", "wait"]).
+fn hinted(session: Session) -> List<(Text, List<Text>)> {
+  lines = session.show(:hint)
+  lines[1..lines.size - 1].map(line => {
+    (outlook, some(moves)) = line.trim().cut_text(": ") else panic("a line names its outlook")
+    (Text(outlook), moves.split_text(", ").map(move => Text(move)))
+  })
+}
+
+fn worth(outlook: Str) -> Int {
+  match outlook {
+    "win" => 1000
+    "draw" => 0
+    "loss" => -1000
+    else => outlook.to_int() else panic("not an outlook")
+  }
+}
+
+// The worst that the scene can end for you, if you take any move of the hint's top line and the
+// rival takes any move at all.
+fn worst_ending(session: Session, play: Play) -> Int {
+  endings = match play.phase() {
+    :turn(:rival) => play.moves().map(move => worst_ending(session, play_after(play, move)))
+    :turn(:you) => hinted(Session { ..session, state: :on_stage(play) })[0].1
+      .map(name => { worst_ending(session, play_after_typing(play, name)) })
+    :curtain => return play.applause(:you) - play.applause(:rival)
+    :over(:draw) => return worth("draw")
+    :over(:rout(winner) | :more_applause(winner)) =>
+      return worth(if winner == :you { "win" } else { "loss" })
+  }
+
+  endings.min() else panic("there's always a move")
+}
+
+fn play_after_typing(play: Play, line: Str) -> Play {
+  some(:step(from, to)) = command.parse(line) else return play_after(play, :wait)
+  body = play.stage.occupant(from) else panic("nobody stands there")
+  play_after(play, :step(Step { body, to }))
+}
+
+test "following the hint ends the scene as well as it promised, whatever the rival does" {
+  var scenes = Set<Int>()
+  for seed in 0..3 {
+    var session = Session.new(:easy, Side.all[seed % 2], seed), rng = random.new(seed)
+    while not session.is_over() {
+      // Every line of play is tried, so this starts at most four moves from the curtain.
+      if session.state is :on_stage(play) and play.moves_left_in_scene() <= 4 {
+        for (outlook, moves) in hinted(session) {
+          move = rng.choice(moves) else panic("a line has a move")
+          expect worst_ending(session, play_after_typing(play, move)) == worth(outlook)
+          scenes.add(play.scene)
+        }
+      }
+
+      _ = next_screen(edit session, edit rng, is_skilled: true)
+    }
+  }
+
+  expect scenes.size == 7
+}
+
+test "each hint has every legal move once and in order, and the notes agree with the hints" {
+  seed = each(0..8)
+  var session = Session.new(:easy, Side.all[seed % 2], seed), rng = random.new(seed)
+  var notes: List<Text> = ["Notes on your moves:"]
+  while not session.is_over() {
+    :on_stage(play) = session.state else {
+      _ = next_screen(edit session, edit rng)
+      continue
+    }
+
+    hint = hinted(session)
+    listed = hint.flat_map(((_, moves)) => moves)
+    expect listed.size == play.moves().size
+    expect play.moves().all(move => {
+      listed.any(name => play_after_typing(play, name) == play_after(play, move))
+    })
+
+    for at in 1..hint.size { expect worth(hint[at - 1].0) > worth(hint[at].0) }
+    for (_, moves) in hint {
+      expect moves.map(name => (name == "wait", Text(name[..2]), Text(name[3..]))).is_sorted()
+    }
+
+    line = if rng.below(3) == 0 { rng.below(hint.size) } else { 0 }
+    move = rng.choice(hint[line].1) else panic("a line has a move")
+    known = session.record.size
+    _ = session.respond(move)
+    if line > 0 {
+      number = session.record[known][..4]
+      notes.push("{number} {move} ({hint[line].0}). Best ({hint[0].0}): {hint[0].1.join(", ")}")
+    }
+  }
+
+  expect prompter.notes(session.turns) == if notes.size > 1 { notes } else { ["No notes."] }
+}
+
+test "asking for hints and notes at every prompt changes nothing" {
+  seed = each(0..4)
+  var quiet = Session.new(:easy, Side.all[seed % 2], seed), rng = random.new(seed)
+  var curious = copy quiet, same_rng = copy rng
+  while not quiet.is_over() {
+    for line in ["hint", "notes"] { expect curious.respond(line).last() == quiet.prompt() }
+    expect next_screen(edit curious, edit same_rng) == next_screen(edit quiet, edit rng)
+  }
+
+  expect curious.record == quiet.record
+}
+
 fn Session.play(self) -> Play {
   match @state {
     :on_stage(play) => play
