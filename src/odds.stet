@@ -1,5 +1,5 @@
 // The odds behind the curtain, where you know which heads the rival holds but not who wears them.
-import ./props { Side }
+import ./props { Side, body_count }
 import ./stage { Stage, Swap }
 
 // The share of the deals in which a side has a threat, as a percentage that's rounded down.
@@ -12,12 +12,25 @@ pub fn threat_chance(stage: Stage, side: Side) -> Int {
 // Ordering its box too repeats every deal equally often. It holds at most seven heads at a curtain,
 // which makes 5,040 stages.
 fn deals(stage: Stage) -> List<Stage> {
+  claim result.size >= 1
+
+  // Nobody moves, and you keep your heads.
+  claim every deal in result { differs_only_in_rivals_heads(stage, deal) }
+
   held = stage.held_by(:rival)
   var found: List<Stage> = [stage]
   for at, body in held {
+    invariant found.size >= 1 and every deal in found { differs_only_in_rivals_heads(stage, deal) }
+
     var next = List<Stage>()
-    for deal in found {
-      for other in held[..at + 1] {
+    for done, deal in found {
+      invariant next.size >= done
+        and every made in next { differs_only_in_rivals_heads(stage, made) }
+
+      for tried, other in held[..at + 1] {
+        invariant next.size >= done + tried
+          and every made in next { differs_only_in_rivals_heads(stage, made) }
+
         var swapped = copy deal
         swapped.rearrange(:rival, [Swap { a: body, b: other }])
         next.push(swapped)
@@ -28,4 +41,10 @@ fn deals(stage: Stage) -> List<Stage> {
   }
 
   found
+}
+
+spec fn differs_only_in_rivals_heads(stage: Stage, deal: Stage) -> Bool {
+  deal.squares == stage.squares and every body in 0..body_count {
+    if stage.holder(body) == :you { deal.heads[body] == stage.heads[body] }
+  }
 }

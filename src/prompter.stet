@@ -1,20 +1,33 @@
 // Advises you on your moves and your heads, and gives notes afterward. It's given only what you can
 // see.
 import ./odds
-import ./outlook { Outlook, merit, outlook_of }
-import ./play { Move, Play }
+import ./outlook { Outlook, can_be_sure_of, is_best, is_outlook_of, merit, outlook_of }
+import ./play { Move, Play, play_after }
 import ./props { Face, Side, defeats }
 import ./record
 import ./stage { Stage }
 import ./view
 
 // A line of a hint: the moves that share an outlook.
-data Tier { outlook: Outlook, moves: List<Move> }
+pub data Tier { outlook: Outlook, moves: List<Move> }
 
 // Your legal moves by their outlooks, best first.
 fn tiers(play: Play) -> List<Tier> {
+  proved require play.phase() == :turn(:you)
+  claim is_ranking(play, result)
+
   var found = List<Tier>()
-  for move in play.moves() {
+  moves = play.moves()
+  for done, move in moves {
+    invariant every tier in found { is_true_of(play, tier) }
+    invariant every other in moves[..done] {
+      any tier in found { tier.moves.has(other) }
+    }
+
+    invariant every a in 0..found.size {
+      every b in 0..a { merit(found[a].outlook) != merit(found[b].outlook) }
+    }
+
     outlook = outlook_of(play, move)
     if found.find_where(tier => tier.outlook == outlook) is some(at) {
       found[at].moves.push(move)
@@ -24,6 +37,44 @@ fn tiers(play: Play) -> List<Tier> {
   }
 
   found.sorted_by(tier => -merit(tier.outlook))
+}
+
+// Every legal move is there under its own outlook, and each tier is worse than those above it.
+spec fn is_ranking(play: Play, tiers: [Tier]) -> Bool {
+  tiers.size >= 1
+    and every tier in tiers { is_true_of(play, tier) }
+    and every move: Move {
+      if play.is_legal(move) {
+        any tier in tiers { tier.moves.has(move) }
+      }
+    }
+    and every a in 0..tiers.size {
+      every b in 0..a { merit(tiers[b].outlook) > merit(tiers[a].outlook) }
+    }
+}
+
+// The top line has just the moves that keep an outlook's promise.
+pub proof fn top_line_has_the_best_moves(play: Play, tiers: [Tier], move: Move) {
+  require play.phase() == :turn(:you) and is_ranking(play, tiers)
+
+  claim tiers[0].moves.has(move) == is_best(play, move)
+
+  top = tiers[0]
+  prove is_outlook_of(play, top.moves[0], top.outlook)
+  prove can_be_sure_of(play, top.outlook)
+  prove every other: Move, goal: Outlook {
+    if play.is_legal(other) and can_be_sure_of(play_after(play, other), goal) {
+      merit(goal) <= merit(top.outlook)
+    }
+  }
+
+  prove every goal: Outlook {
+    if can_be_sure_of(play, goal) { merit(goal) <= merit(top.outlook) }
+  }
+}
+
+spec fn is_true_of(play: Play, tier: Tier) -> Bool {
+  tier.moves.size >= 1 and every move in tier.moves { is_outlook_of(play, move, tier.outlook) }
 }
 
 fn describe(outlook: Outlook) -> Text {
@@ -37,11 +88,18 @@ fn describe(outlook: Outlook) -> Text {
 
 // The moves go by their squares, whether or not they capture. "wait" sorts after every square.
 fn list_moves(stage: Stage, moves: [Move]) -> Text {
-  names = moves.map(move => record.notation(stage, move))
+  proved require every move in moves {
+    if move is :step(step) { stage.squares[step.body] is not none }
+  }
+
+  var names = List<Text>()
+  for move in moves { names.push(record.notation(stage, move)) }
   names.sorted_by(name => name.replace("x", "-")).join(", ")
 }
 
 pub fn hint_on_moves(play: Play) -> List<Text> {
+  proved require play.phase() == :turn(:you)
+
   var lines: List<Text> = ["Outlooks for scene {play.scene}:"]
   for tier in tiers(play) {
     lines.push("  {describe(tier.outlook)}: {list_moves(play.stage, tier.moves)}")
@@ -79,13 +137,20 @@ pub fn Turn.new(play: Play, move: Move) -> Turn {
 }
 
 pub fn notes(turns: [Turn]) -> List<Text> {
+  // There's a line for each move that gave something up, below the first.
+  claim result.size == 1 + turns.count(turn => not is_best(turn.play, turn.move))
+
   lines = turns.filter_map(note_on)
   if lines.is_empty() { ["No notes."] } else { [Text("Notes on your moves:")] + lines }
 }
 
 fn note_on(turn: Turn) -> Text? {
+  claim (result is none) == is_best(turn.play, turn.move)
+
   Turn { play, move } = turn
-  (outlook, best) = (outlook_of(play, move), tiers(play)[0])
+  ranking = tiers(play)
+  proof top_line_has_the_best_moves(play, ranking, move)
+  (outlook, best) = (outlook_of(play, move), ranking[0])
   if outlook == best.outlook { return none }
   made = "{record.move_number(play)} {record.notation(play.stage, move)} ({describe(outlook)})"
   "{made}. Best ({describe(best.outlook)}): {list_moves(play.stage, best.moves)}"

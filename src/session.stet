@@ -52,7 +52,7 @@ spec fn is_later_in_scene(was: Play, now: Play) -> Bool {
 pub fn Session.new(level: Level, opener: Side, seed: Int) -> Session {
   claim never panics except ["deep recursion"]
   claim terminates
-  claim result.level == level
+  claim result.level == level and result.turns.is_empty()
   claim follows_rivals_turn(
     Play.new(Stage.opening(), opener),
     level,
@@ -84,7 +84,7 @@ pub fn Session.respond(edit self, line: Str) -> List<Text> {
   claim Session.obey.calls.size
     == if line.is_blank() or command.parse(line) is none { 0 } else { 1 }
 
-  // A mistyped line costs nothing.
+  // A mistyped line costs nothing, and nor does asking for a hint, the notes or anything else.
   claim if command.parse(line) is none | some(:show(_)) { identical(self, old self) }
   claim if old @state is :behind_curtain(_) {
     (@state is :on_stage(_)) == (command.parse(line) == :ready and not line.is_blank())
@@ -115,6 +115,13 @@ fn Session.obey(edit self, command: Command) -> List<Text> {
   // The record gains just those, so it can't hint at swaps that were sealed meanwhile.
   claim if succeeds and old @state is :on_stage(play) and move_named(command, play) is some(move) {
     is_answered(play, move, old @record, self)
+  }
+
+  // Each move of yours is kept for the notes, with the play that you saw, and nothing else is.
+  claim if succeeds and old @state is :on_stage(play) and move_named(command, play) is some(move) {
+    @turns == old @turns + [Turn.new(play, move)]
+  } else {
+    @turns == old @turns
   }
 
   claim if old @state is :behind_curtain(interval) and command is :ready {
@@ -238,6 +245,8 @@ spec fn follows_rivals_turn(
 }
 
 fn Session.show(self, topic: Topic) -> List<Text> {
+  proved require not @is_over()
+
   lines = match topic {
     :stage => return @screen(news: [])
     :moves => view.your_moves(@scene_in_progress().stage)
