@@ -9,7 +9,8 @@ and between scenes both sides secretly swap their heads around.
     tmp/main --level hard --second --seed 7
 
 The levels are `easy`, `normal` and `hard`. `--second` lets the rival open. With the same `--seed`,
-the rival answers the same moves in the same way.
+the rival answers the same moves in the same way. `--notes` follows the final record with the
+prompter's notes on your moves.
 
 ## The rules
 - **Bodies.** A walker steps to any of its eight neighbors, a hopper leaps like a knight, and a
@@ -34,7 +35,36 @@ at the end. Your puppets are in capitals.
 | Behind the curtain | `swap a1 c1` | exchange two puppets' heads |
 | | `swap a1 fool` | give a puppet that head, from your box if one is there |
 | | `reset`, `ready` | take back your swaps, or raise the curtain |
-| Any time | `stage`, `record`, `rules`, `help`, `quit` | |
+| Any time | `hint`, `notes` | ask the prompter for advice, or for your mistakes so far |
+| | `stage`, `record`, `rules`, `help`, `quit` | |
+
+## The prompter
+Asking it changes nothing, and it never sees the rival's sealed swaps.
+
+**`hint` in a scene** lists your moves by their outlooks, best first.
+
+    Outlooks for scene 4:
+      win: b4xa5, b4xc4, c2-d1
+      +1: b4-a3, b4-c3, wait
+      loss: a1-b3
+
+A move's outlook is the best result that you can be sure of as this scene ends, however the rival
+plays. It's `win`, `draw` or `loss` if the play is over by then, and otherwise your total applause
+minus the rival's, with this scene's spotlight counted. Make the move and keep picking from the top
+line, and the scene ends at least that well. Outlooks are exact, and the same at every level. But
+**they don't look past the curtain**, so a move on the top line may leave you badly placed for the
+next scene.
+
+**`hint` behind the curtain** lists the heads that the rival holds, and counts how many of them each
+of your faces beats and loses to. It then gives each side's chance of having a threat as the curtain
+rises, if you wear the heads that your swaps so far give you and the rival's are dealt at random. The
+real rival chooses its heads, so these are only a guide.
+
+**`notes`** lists each move of yours whose outlook was worse than the best that you had, whether or
+not you asked for a hint.
+
+    Notes on your moves:
+      4. d2-d3 (-4). Best (-2): b1-b2, b1-c2
 
 ## What's proved
 Each item says where its proof stops.
@@ -50,11 +80,11 @@ Each item says where its proof stops.
   and each side ends up with heads that it already held. You get the heads that your preview has.
 - **The rival's swaps** are sealed once for each curtain, as it falls, and nothing that you do
   behind that curtain changes the heads that it gets.
-- **Secrecy.** Behind the curtain, the screen and the reply to every line but `ready`, refusals
-  included, are the same whatever the rival has sealed, and sealing adds nothing to the record. The
-  proof ends at the lines that are handed to src/main.stet. That it prints just those, and draws a
-  new seed and keeps it for the end, is only tested. Nothing is said about how long the rival
-  thinks, or how easily its swaps can be guessed.
+- **Secrecy.** Behind the curtain, the screen and the reply to every line but `ready`, including
+  hints, notes and refusals, are the same whatever the rival has sealed, and sealing adds nothing to
+  the record. The proof ends at the lines that are handed to src/main.stet. That it prints just
+  those, and draws a new seed and keeps it for the end, is only tested. Nothing is said about how
+  long the rival thinks, or how easily its swaps can be guessed.
 - **Threats.** The threats that are found are exactly the captures that the rules allow. Each screen
   draws its picture and its threats from the play in progress, or behind the curtain from your
   preview, and a move or `ready` yields a new one. Turning a stage's threats into lines, and passing
@@ -72,13 +102,22 @@ Each item says where its proof stops.
   depth of the level that the play began with, so the rival never passes up a move that wins at once.
   A harder level looks further ahead and weighs more swaps. That it judges an unfinished play well,
   and chooses good swaps, is only tested.
+- **Outlooks.** After a move, you can be sure of its outlook and of nothing better. The ranking that
+  a hint is written from has every legal move under its own outlook, best first. If you make a move
+  and then always pick from the top of the ranking, the scene ends at least as well as that move's
+  outlook, whatever the rival does. Writing the ranking out as lines, with each move once and in
+  order, is only tested.
+- **Notes.** Each move of yours is kept, and gets a note exactly when it wasn't on the top line. What
+  the note says is only tested.
+- **Asking changes nothing.** A line that's read as `hint` or `notes` leaves the play, the record and
+  the rival's luck as they were. That `--notes` only adds to the end of the output is only tested.
 - **Applause and winning.** Turns alternate, and the scenes are as long as the rules say. Applause
   rises only by 2 for a capture and 1 for standing in that scene's spotlight as it ends. Three
   captures win at once. Otherwise the play is over after 32 moves, and more applause wins or a tie
   is a draw. Announcing the result is only tested.
 - **No crash or hang.** Setting up a play and answering a line always finish, and never panic. That
   leaves out running out of memory or stack, the first screen, and the reading and printing in
-  src/main.stet.
+  src/main.stet, which includes `--notes`.
 
 ## What's only tested or checked
 - All that's printed is tested: the picture, the boxes, the status line, the record, the refusals
@@ -87,6 +126,9 @@ Each item says where its proof stops.
   record, which has to give the stage, and checks each spotlight that's named against the record.
 - Every pair of names in a swap is tried on random stages, and has to be accepted or refused as the
   rules say.
+- The counts and chances in a hint behind the curtain are tested. On random stages, the chances are
+  compared with a model that deals the heads out one by one.
+- Hints and notes are timed against their two seconds, on the slowest stage that a search found.
 - The opening position, the options and the exit codes are tested.
 - Normal has to beat easy in self-play, and hard has to find a win that the others miss.
   `stet run slow/levels.stet` checks that hard beats normal, which takes about three minutes, so the
