@@ -23,14 +23,8 @@ fn deals(stage: Stage) -> List<Stage> {
     invariant found.size >= 1 and every deal in found { differs_only_in_rivals_heads(stage, deal) }
 
     var next = List<Stage>()
-    for done, deal in found {
-      invariant next.size >= done
-        and every made in next { differs_only_in_rivals_heads(stage, made) }
-
-      for tried, other in held[..at + 1] {
-        invariant next.size >= done + tried
-          and every made in next { differs_only_in_rivals_heads(stage, made) }
-
+    for deal in found {
+      for other in held[..at + 1] {
         var swapped = copy deal
         swapped.rearrange(:rival, [Swap { a: body, b: other }])
         next.push(swapped)

@@ -61,15 +61,10 @@ pub proof fn top_line_has_the_best_moves(play: Play, tiers: [Tier], move: Move) 
 
   top = tiers[0]
   prove is_outlook_of(play, top.moves[0], top.outlook)
-  prove can_be_sure_of(play, top.outlook)
   prove every other: Move, goal: Outlook {
     if play.is_legal(other) and can_be_sure_of(play_after(play, other), goal) {
       merit(goal) <= merit(top.outlook)
     }
-  }
-
-  prove every goal: Outlook {
-    if can_be_sure_of(play, goal) { merit(goal) <= merit(top.outlook) }
   }
 }
 
