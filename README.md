@@ -105,10 +105,10 @@ Each item says where its proof stops.
 - **Outlooks.** After a move, you can be sure of its outlook and of nothing better. The ranking that
   a hint is written from has every legal move under its own outlook, best first. If you make a move
   and then always pick from the top of the ranking, the scene ends at least as well as that move's
-  outlook, whatever the rival does. Writing the ranking out as lines, with each move once and in
-  order, is only tested.
-- **Notes.** Each move of yours is kept, and gets a note exactly when it wasn't on the top line. What
-  the note says is only tested.
+  outlook, whatever the rival does. That `hint` prints that ranking for the play in progress, with
+  each move once and in order, is only tested.
+- **Notes.** Each move of yours is kept, and earns a note exactly when it wasn't on the top line.
+  What the notes say, and that `notes` prints them, are only tested.
 - **Asking changes nothing.** A line that's read as `hint` or `notes` leaves the play, the record and
   the rival's luck as they were. That `--notes` only adds to the end of the output is only tested.
 - **Applause and winning.** Turns alternate, and the scenes are as long as the rules say. Applause
