@@ -1,7 +1,11 @@
 # Notes
 
 ## Open questions
-None.
+- **Should `undo` go back past a curtain that has risen?** The ticket sets no limit, but that would
+  break rule 5. You could say `ready`, read the rival's swaps, undo and make the same move. By rule 14
+  the rival would seal the same swaps, and you'd choose yours knowing them. Sealing new ones would
+  break rule 14 instead. So both rules are kept, and `undo` is refused there. To allow it, rule 5
+  would need an exception.
 
 ## Rules that must always hold
 1. Every head and every body exists exactly once, on stage or in a prop box, and no two puppets share
@@ -13,7 +17,8 @@ None.
 5. The computer settles its swaps without seeing mine, and I don't see its swaps until the curtain
    rises.
 6. The threats that I'm shown are exactly the captures that could be made.
-7. I always have a move, a mistyped line costs me nothing, and the play always ends.
+7. I always have a move, a mistyped line costs me nothing, and the play always ends, unless I keep
+   taking moves back.
 8. Every swap of mine that's accepted involves at least one of my puppets on stage, and a refused one
    costs me nothing.
 9. Any two of my puppets may exchange heads, at every curtain.
@@ -25,6 +30,9 @@ None.
 12. Asking changes nothing. The same options, seed and other lines give the same play with or without
     `hint`, `notes` and `--notes`.
 13. The prompter never gives away the rival's sealed swaps.
+14. A move that's taken back leaves no trace. The play, the record and the notes go on exactly as if I
+    had never made it, so if I make it again, the rival answers just as it did.
+15. A play without `undo` is the same as it was before there was an `undo`, apart from `help`.
 
 ## Other rules
 - A captured puppet goes into its captor's box. The captor may wear the head from the next curtain
@@ -45,6 +53,13 @@ None.
 - A face means the head in your box first. A swap of two different faces that are both in your box is
   refused with "Both of those heads are in your box. Name a square.", whether or not you wear them
   too. A puppet may still exchange its head for a twin from your box.
+- `undo` takes back your latest move and all that has happened since, including the fall of the
+  curtain and your swaps behind it. It prints the screen with a line such as
+  "Took back move 5: c3xc5." as its news. Lines that weren't moves don't count, and nor does the
+  rival's opening move.
+- `undo` is refused with "There's no move to take back." if the record has no move of yours. If the
+  curtain has risen since your latest one, it's refused with "You've seen the rival's swaps since your
+  last move, so it can't be taken back.", even if the rival changed nothing.
 - `hint` and `notes` take two seconds at most, and are followed by the usual prompt.
 - A hint in a scene lists every legal move once, with a line for each outlook, best first. Within a
   line, moves go alphabetically by the square that they leave and then by the one that they reach,
