@@ -47,6 +47,6 @@ fn main() -> u8 {
   // The seed gives away the rival's swaps, so it's only shown afterward.
   Console.print("\nRecord of the play (level {options.level.name}, seed {seed})")
   print_lines(session.record)
-  if options.notes { print_lines([Text("")] + prompter.notes(session.turns)) }
+  if options.notes { print_lines([Text("")] + prompter.notes(session.turns())) }
   0
 }

@@ -9,7 +9,7 @@ pub spec fn differ_only_in_secrets(one: Session, another: Session) -> Bool {
     and another.state is :behind_curtain(second)
     and first.looks_like(second)
     and one.record == another.record
-    and one.turns == another.turns
+    and one.turns() == another.turns()
     and one.has_quit == another.has_quit
 }
 

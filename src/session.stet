@@ -17,12 +17,15 @@ import ./view
 
 type State = on_stage(Play) | behind_curtain(Interval)
 
+// A move of yours, with the rival's luck and the record as they were just before it.
+type Checkpoint { turn: Turn, rng: Rng, record: List<Text> }
+
 pub type Session {
   level: Level,
   rng: Rng,
   state: State,
   pub readonly record: List<Text>,
-  pub readonly turns: List<Turn> = [],
+  history: List<Checkpoint> = [],
   has_quit: Bool = false,
 }
   claim is_up_to_you(@state)
@@ -52,7 +55,7 @@ spec fn is_later_in_scene(was: Play, now: Play) -> Bool {
 pub fn Session.new(level: Level, opener: Side, seed: Int) -> Session {
   claim never panics except ["deep recursion"]
   claim terminates
-  claim result.level == level and result.turns.is_empty()
+  claim result.level == level and result.history.is_empty()
   claim follows_rivals_turn(
     Play.new(Stage.opening(), opener),
     level,
@@ -70,6 +73,9 @@ pub fn Session.new(level: Level, opener: Side, seed: Int) -> Session {
 pub fn Session.is_over(self) -> Bool {
   @has_quit or (@state is :on_stage(play) and play.phase() is :over(_))
 }
+
+// The prompter gets just your moves, since the rival's luck would give away its swaps.
+pub fn Session.turns(self) -> List<Turn> { @history.map(checkpoint => checkpoint.turn) }
 
 pub fn Session.respond(edit self, line: Str) -> List<Text> {
   proved require not @is_over()
@@ -119,9 +125,9 @@ fn Session.obey(edit self, command: Command) -> List<Text> {
 
   // Each move of yours is kept for the notes, with the play that you saw, and nothing else is.
   claim if succeeds and old @state is :on_stage(play) and move_named(command, play) is some(move) {
-    @turns == old @turns + [Turn.new(play, move)]
+    @turns() == (old self).turns() + [Turn.new(play, move)]
   } else {
-    @turns == old @turns
+    @turns() == (old self).turns()
   }
 
   claim if old @state is :behind_curtain(interval) and command is :ready {
@@ -255,7 +261,7 @@ fn Session.show(self, topic: Topic) -> List<Text> {
       :on_stage(play) => prompter.hint_on_moves(play)
       :behind_curtain(interval) => prompter.hint_on_heads(interval.preview().stage)
     }
-    :notes => prompter.notes(@turns)
+    :notes => prompter.notes(@turns())
     :rules => guide.rules()
     :help => guide.help()
   }
@@ -276,7 +282,7 @@ fn Session.interval(self) -> Interval {
 fn Session.take_your_turn(edit self, play: Play, move: Move) {
   proved require @state == :on_stage(play) and play.is_legal(move)
 
-  @turns.push(Turn.new(play, move))
+  @history.push(Checkpoint { turn: Turn.new(play, move), rng: @rng, record: @record })
   next = perform(play, move, edit @record)
   @state = give_rival_its_turn(next, @level, edit @rng, edit @record)
 }

@@ -473,7 +473,7 @@ test "each hint has every legal move once and in order, and the notes agree with
     }
   }
 
-  expect prompter.notes(session.turns) == if notes.size > 1 { notes } else { ["No notes."] }
+  expect prompter.notes(session.turns()) == if notes.size > 1 { notes } else { ["No notes."] }
 }
 
 test "asking for hints and notes at every prompt changes nothing" {
