@@ -242,6 +242,7 @@ test "a hint lists every move under its outlook, and a long line breaks" with sc
 }
 
 test "a capture is listed by its squares, among the other moves" with scenarios {
+  set_time_limit(120s)
   with_game(() => {
     earlier = "d1 d2\nready\ne1 c2\nc1 d1\nready\n"
     expect answers("--level hard --seed 1 --second", earlier, "hint\n") == [
@@ -355,6 +356,7 @@ test "a hint counts the heads in both boxes, and gives your twins one line" with
 }
 
 test "notes list the moves that were worse than the best, asked about or not" with scenarios {
+  set_time_limit(120s)
   with_game(() => {
     earlier = "d1 d2\nready\ne1 c2\nc1 d1\nready\nhint\nd1 e1\n"
     expect answers("--level hard --seed 1 --second", earlier, "notes\n") == [

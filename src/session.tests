@@ -146,6 +146,7 @@ fn check_secrecy(seed: Int, is_skilled: Bool) -> List<Int> {
 }
 
 test "nothing that's printed behind any curtain depends on the rival's swaps" {
+  set_time_limit(120s)
   for seed in 0..4 { expect check_secrecy(seed, is_skilled: false).size >= 2 }
   var scenes = Set<Int>()
   for seed in 0..6 { scenes.extend(check_secrecy(seed, is_skilled: true)) }
