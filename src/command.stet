@@ -13,6 +13,7 @@ pub type Command =
   | swap(HeadName, HeadName)
   | reset
   | ready
+  | undo
   | show(Topic)
   | quit
 
@@ -23,6 +24,7 @@ pub fn parse(line: Str) -> Command? {
     ["swap", first, second] => :swap(try parse_head(first), try parse_head(second))
     ["reset"] => :reset
     ["ready"] => :ready
+    ["undo"] => :undo
     ["quit"] => :quit
     [word] if Topic.from_name(word) is some(topic) => :show(topic)
     words => parse_step(words.join(""))

@@ -12,11 +12,14 @@ test "single words" {
   expect parse("help") == :show(:help) and parse("Record") == :show(:record)
   expect parse("HINT") == :show(:hint) and parse("Notes") == :show(:notes)
   expect parse("reset") == :reset and parse("ready") == :ready
+  expect parse(each("undo", "UNDO", " Undo ")) == :undo
 }
 
 test "anything else isn't a command" {
   line = each("", "a1", "a1 f3", "a1+b3", "a1 b3 c5", "swap a1", "swap a1 cat", "wait a1", "a1éb3")
   expect parse(line) is none
 }
+
+test "undo takes nothing after it" { expect parse(each("undo 1", "undo undo", "undo a1")) is none }
 
 test "no line makes it panic" (line: Text) { _ = parse(line) }

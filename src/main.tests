@@ -433,3 +433,50 @@ test "help explains the prompter's commands, and --help gives its option" with s
     expect run_command("--help").stdout.contains("--notes")
   })
 }
+
+// What `stage` prints after `earlier`, with a line of news below the prop boxes.
+fn stage_with_news(options: Str, earlier: Str, news: Str) -> List<Text> {
+  lines = answers(options, earlier, "stage\n")
+  boxes = lines.find_where(line => line.starts_with("Your box: ")) else panic("there's no box")
+  lines[..=boxes] + [Text(""), Text(news)] + lines[boxes + 1..]
+}
+
+// The notes, and all that comes before them from the heading of the final record on.
+fn ending(options: Str, input: Str) -> Text {
+  result = run_command("{options} --notes", input: input)
+  expect result.exit_code == 0
+  result.stdout.cut_text("\nRecord of the play").1 else panic("there's no record")
+}
+
+const no_move = "There's no move to take back."
+
+test "undo mends a slip of the finger" with scenarios {
+  with_game(() => {
+    expect answers("--seed 2", "", "undo\n") == [no_move, move_prompt]
+    expect answers("--seed 2", "undo\nb1 c2\n", "undo\n")
+      == stage_with_news("--seed 2", "", "Took back move 1: b1-c2.")
+    expect ending("--seed 2", "undo\nb1 c2\nundo\nb1 b2\nquit\n").lines() == [
+      " (level normal, seed 2)",
+      "Scene 1",
+      "  1. You:   FOOL walks b1-b2",
+      "  2. Rival: king slides c5-c3",
+      "     Curtain. The rival holds the spotlight on c3.",
+      "",
+      "Notes on your moves:",
+      "  1. b1-b2 (-1). Best (+1): c1-c3",
+    ]
+  })
+}
+
+test "undo doesn't go back past a curtain that has risen, so you can't peek" with scenarios {
+  with_game(() => {
+    // The rival has moved since the curtain rose only if it leads the scene.
+    options = each("--seed 2", "--seed 2 --second")
+    earlier = each("b1 b2\nready\n", "b1 b2\nready\nwait\nundo\n")
+    expect answers(options, earlier, "undo\n") == [
+      "You've seen the rival's swaps since your last move, so it can't be taken back.",
+      move_prompt,
+    ]
+    expect ending(options, "{earlier}undo\nwait\n") == ending(options, "b1 b2\nready\nwait\n")
+  })
+}

@@ -198,6 +198,7 @@ fn Session.obey(edit self, command: Command) -> List<Text> {
       return @rehearse(interval)
     }
     :ready => @raise_curtain(@interval())
+    :undo => return @take_back()
     :show(topic) => return @show(topic)
     :quit => {
       @has_quit = true
@@ -269,6 +270,13 @@ fn Session.show(self, topic: Topic) -> List<Text> {
   lines + [@prompt()]
 }
 
+fn Session.play(self) -> Play {
+  match @state {
+    :on_stage(play) => play
+    :behind_curtain(interval) => interval.play
+  }
+}
+
 fn Session.scene_in_progress(self) -> Play {
   :on_stage(play) = @state else fail Refusal { message: "Nobody moves while the curtain is down." }
   play
@@ -285,6 +293,24 @@ fn Session.take_your_turn(edit self, play: Play, move: Move) {
   @history.push(Checkpoint { turn: Turn.new(play, move), rng: @rng, record: @record })
   next = perform(play, move, edit @record)
   @state = give_rival_its_turn(next, @level, edit @rng, edit @record)
+}
+
+fn Session.take_back(edit self) -> List<Text> {
+  latest = @history.last() else fail Refusal { message: "There's no move to take back." }
+  Turn { play, move } = latest.turn
+
+  // Making the move again would seal the same swaps, and this time you'd know them.
+  if play.scene != @play().scene {
+    fail Refusal {
+      message: "You've seen the rival's swaps since your last move, so it can't be taken back.",
+    }
+  }
+
+  @state = :on_stage(play)
+  @rng = latest.rng
+  @record = latest.record
+  _ = @history.pop()
+  @screen(news: ["Took back move {play.moves_made + 1}: {record.notation(play.stage, move)}."])
 }
 
 // Carries on from `play` until the player is needed, and adds what happens to the record's lines.

@@ -15,6 +15,9 @@ fn session_after(lines: [Text], seed: Int = 1) -> Session {
 
 const to_first_curtain: List<Text> = ["wait"]
 
+const swaps_were_seen =
+  "You've seen the rival's swaps since your last move, so it can't be taken back."
+
 test "the rival answers a move, and opens if it's asked to" {
   session = session_after(["b1 b2"])
   expect session.record.size == 4 and session.record[1] == "  1. You:   FOOL walks b1-b2"
@@ -31,6 +34,8 @@ test "a line that's refused gets a reason and changes nothing" {
     (to_first_curtain, "b1 b2", "Nobody moves while the curtain is down."),
     (to_first_curtain, "wait", "Nobody moves while the curtain is down."),
     (to_first_curtain, "swap a1 a2", "Nobody is on a2."),
+    (List<Text>(), "undo", "There's no move to take back."),
+    (to_first_curtain + ["ready"], "undo", swaps_were_seen),
   )
   var session = session_after(before)
   expect session.respond(line) == [reason, session.prompt()]
@@ -487,11 +492,4 @@ test "asking for hints and notes at every prompt changes nothing" {
   }
 
   expect curious.record == quiet.record
-}
-
-fn Session.play(self) -> Play {
-  match @state {
-    :on_stage(play) => play
-    :behind_curtain(interval) => interval.play
-  }
 }
