@@ -106,7 +106,8 @@ fn random_line(edit rng: Rng) -> Text {
   }
 }
 
-// Every kind of command but `ready`, with every head's name, and some lines that aren't commands.
+// Every kind of command that leaves the curtain down, with every head's name, and some lines that
+// aren't commands.
 fn lines_behind_the_curtain(stage: Stage) -> List<Text> {
   topics: List<Text> = ["stage", "moves", "record", "hint", "notes", "rules", "help"]
   var lines = topics + ["", "dance", "wait", "b1 b2"]
@@ -136,14 +137,19 @@ fn check_secrecy(seed: Int, is_skilled: Bool) -> List<Int> {
 
     resealed = Interval.begin(sealed.play, :normal, edit rng)
     if resealed.finish() != sealed.finish() { scenes.push(sealed.play.scene) }
-    var one = copy session
-    var another = Session { ..session, level: :normal, rng, state: :behind_curtain(resealed) }
+    resealed_session = Session { ..session, level: :normal, rng, state: :behind_curtain(resealed) }
+    var one = copy session, another = copy resealed_session
     expect one.screen(news: []) == another.screen(news: [])
     for line in lines_behind_the_curtain(sealed.play.stage) {
       expect one.respond(line) == another.respond(line)
     }
 
     expect one.record == another.record
+
+    // Taking back the move that brought the curtain down gives nothing away either.
+    one = copy session
+    another = copy resealed_session
+    expect one.respond("undo") == another.respond("undo") and one.state is :on_stage(_)
     _ = session.respond("ready")
   }
 
@@ -492,4 +498,68 @@ test "asking for hints and notes at every prompt changes nothing" {
   }
 
   expect curious.record == quiet.record
+}
+
+// The news of taking back the first move in these lines of the record.
+fn took_back(lines: [Text]) -> Text {
+  words = lines[0].words().list()
+  "Took back move {words[0].trim_suffix(".")}: {if words[2] == "wait" { words[2] } else { words[4] }}."
+}
+
+// `steady` never hears an undo. It's put back to a copy that was made before the move instead.
+test "a play with undos goes on as if the moves that were taken back were never made" {
+  var scenes = Set<Int>(), refusals = Set<Text>(), deepest = 0
+  for seed in 0..40 {
+    var fickle = Session.new(Level.all[seed / 36], Side.all[seed % 2], seed), rng = random.new(seed)
+    var steady = copy fickle, since_curtain = List<Session>(), depth = 0
+    while not steady.is_over() {
+      if rng.below(3) > 0 {
+        before = copy steady
+        var same_rng = copy rng
+        expect next_screen(edit fickle, edit same_rng, is_skilled: seed % 4 > 0)
+          == next_screen(edit steady, edit rng, is_skilled: seed % 4 > 0)
+        if before.state is :on_stage(_) {
+          since_curtain.push(before)
+        } else if steady.state is :on_stage(_) {
+          since_curtain.clear()
+        }
+
+        depth = 0
+      } else if since_curtain.pop() is some(before) {
+        news = took_back(steady.record[before.record.size..])
+        steady = before
+        expect fickle.respond("undo") == steady.screen(news: [news])
+        scenes.add(steady.play().scene)
+        depth += 1
+        deepest = max(deepest, depth)
+      } else {
+        has_moved = steady.record.any(line => line.contains(". You:"))
+        reason = if has_moved { swaps_were_seen } else { "There's no move to take back." }
+        expect fickle.respond("undo") == [Text(reason), steady.prompt()]
+        refusals.add(reason)
+      }
+
+      expect fickle.state == steady.state and fickle.record == steady.record
+      expect fickle.turns() == steady.turns()
+    }
+  }
+
+  expect scenes.size == 7 and refusals.size == 2 and deepest == 3
+}
+
+test "however you undo, you're never behind a curtain that you've seen rise" {
+  seed = each(0..8)
+  var session = Session.new(:easy, Side.all[seed % 2], seed), rng = random.new(seed)
+  var risen = Set<Int>()
+  while not session.is_over() {
+    curtain = if session.state is :behind_curtain(_) { session.play().scene } else { 0 }
+    expect not risen.has(curtain)
+    if rng.below(3) == 0 {
+      _ = session.respond("undo")
+    } else if next_screen(edit session, edit rng).any(line => line.contains("Rival's heads:")) {
+      risen.add(curtain)
+    }
+  }
+
+  expect not risen.is_empty()
 }
