@@ -63,6 +63,13 @@ pub fn move_lines(before: Play, move: Move, after: Play) -> List<Text> {
   lines
 }
 
+// The news that a move was undone, which the record doesn't keep.
+pub fn take_back_line(before: Play, move: Move) -> Text {
+  proved require before.is_legal(move)
+
+  "Took back move {before.moves_made + 1}: {notation(before.stage, move)}."
+}
+
 fn curtain_line(play: Play) -> Text {
   holder = match play.side_in_spotlight() {
     some(:you) => "You hold"

@@ -19,15 +19,15 @@ pub proof fn screen_keeps_the_secret(one: Session, another: Session, news: [Text
   claim one.screen(news) == another.screen(news)
 }
 
-// Any line but `ready` gets the same reply from both, even if it's refused. They still differ only
-// in secrets afterward, so the same goes for any number of lines.
+// Any line but `ready` and `undo` gets the same reply from both, even if it's refused. They still
+// differ only in secrets afterward, so the same goes for any number of lines.
 pub fn reply_keeps_the_secret(
   edit one: Session,
   edit another: Session,
   line: Str,
 ) -> ProofOnly<Bool> fails nothing {
   proved require differ_only_in_secrets(one, another) and not one.is_over()
-  proved require command.parse(line) != :ready
+  proved require command.parse(line) != :ready and command.parse(line) != :undo
   claim result
 
   // The prover runs out of steps if it's given all the commands at once.
@@ -37,6 +37,36 @@ pub fn reply_keeps_the_secret(
     some(:show(_)) => topic_keeps_the_secret(edit one, edit another, line)
     else => other_line_keeps_the_secret(edit one, edit another, line)
   }
+}
+
+// So does `undo`, and it leaves both with the same play, the same record and the same turns.
+pub fn undo_keeps_the_secret(edit one: Session, edit another: Session, line: Str) -> ProofOnly<Bool>
+    fails nothing {
+  proved require differ_only_in_secrets(one, another) and not one.is_over()
+  proved require command.parse(line) == :undo
+
+  // You could read the record before your latest move, so that's no secret either.
+  proved require if one.history.last() is some(first) and another.history.last() is some(second) {
+    first.record == second.record
+  }
+
+  claim result
+
+  spec count = one.history.size
+  prove another.history.size == count
+  prove if count > 0 {
+    one.history[count - 1].turn == one.turns()[count - 1]
+      and another.history[count - 1].turn == another.turns()[count - 1]
+  }
+
+  first = one.respond(line)
+  second = another.respond(line)
+  proof_only(
+    first == second
+      and one.play() == another.play()
+      and one.record == another.record
+      and one.turns() == another.turns()
+  )
 }
 
 fn replies_agree(edit one: Session, edit another: Session, line: Str) -> ProofOnly<Bool> {

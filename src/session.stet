@@ -1,5 +1,5 @@
 // One play against the computer. It takes the player's lines, and returns the lines to print.
-part secrecy
+part secrecy, undo
 
 import random { Rng }
 import ./command { Command, Topic }
@@ -29,7 +29,20 @@ pub type Session {
   has_quit: Bool = false,
 }
   claim is_up_to_you(@state)
-  claim every method { may_follow(old @state, @state) and @level == old @level }
+  claim leads_up_to(@history, play_in(@state))
+  claim every method {
+    (may_follow(old @state, @state) or is_rewound(old @state, @state)) and @level == old @level
+  }
+
+  // A curtain that has risen never falls again, so you never choose swaps after seeing the rival's.
+  claim every method { play_in(@state).scene >= play_in(old @state).scene }
+
+spec fn play_in(state: State) -> Play {
+  match state {
+    :on_stage(play) => play
+    :behind_curtain(interval) => interval.play
+  }
+}
 
 // The play is never left waiting for the rival, or for a curtain that hasn't fallen.
 spec fn is_up_to_you(state: State) -> Bool {
@@ -37,7 +50,7 @@ spec fn is_up_to_you(state: State) -> Bool {
 }
 
 // Heads change only as the curtain rises, and then by the swaps that were sealed as it fell. It can
-// fall only after a move, and no move is taken back, so the rival gets one seal for each curtain.
+// fall only after a move, so the rival gets one seal for each curtain, unless that move is undone.
 spec fn may_follow(before: State, after: State) -> Bool {
   match (before, after) {
     (:on_stage(was), :on_stage(now)) => now == was or is_later_in_scene(was, now)
@@ -46,6 +59,23 @@ spec fn may_follow(before: State, after: State) -> Bool {
     (:behind_curtain(was), :on_stage(now)) =>
       now == was.finish() or is_later_in_scene(was.finish(), now)
   }
+}
+
+// The only way back is to an earlier turn of the same scene, where the same heads were worn.
+spec fn is_rewound(before: State, after: State) -> Bool {
+  after is :on_stage(now) and is_later_in_scene(now, play_in(before))
+}
+
+// Each move that's kept came before the later ones, and before the play in progress.
+spec fn leads_up_to(history: [Checkpoint], now: Play) -> Bool {
+  every at in 0..history.size {
+    is_later(history[at].turn.play, now)
+      and every earlier in 0..at { is_later(history[earlier].turn.play, history[at].turn.play) }
+  }
+}
+
+spec fn is_later(was: Play, now: Play) -> Bool {
+  now.scene > was.scene or is_later_in_scene(was, now)
 }
 
 spec fn is_later_in_scene(was: Play, now: Play) -> Bool {
@@ -92,7 +122,7 @@ pub fn Session.respond(edit self, line: Str) -> List<Text> {
 
   // A mistyped line costs nothing, and nor does asking for a hint, the notes or anything else.
   claim if command.parse(line) is none | some(:show(_)) { identical(self, old self) }
-  claim if old @state is :behind_curtain(_) {
+  claim if old @state is :behind_curtain(_) and command.parse(line) != :undo {
     (@state is :on_stage(_)) == (command.parse(line) == :ready and not line.is_blank())
   }
 
@@ -123,12 +153,24 @@ fn Session.obey(edit self, command: Command) -> List<Text> {
     is_answered(play, move, old @record, self)
   }
 
-  // Each move of yours is kept for the notes, with the play that you saw, and nothing else is.
+  // Each move of yours is kept for the notes and for undo, with the play that you saw and the luck
+  // and the record of that moment. Nothing else is kept, and only undo drops any.
   claim if succeeds and old @state is :on_stage(play) and move_named(command, play) is some(move) {
-    @turns() == (old self).turns() + [Turn.new(play, move)]
+    kept = Checkpoint { turn: Turn.new(play, move), rng: old @rng, record: old @record }
+    identical(@history, old @history + [kept])
   } else {
-    @turns() == (old self).turns()
+    command is :undo or identical(@history, old @history)
   }
+
+  // You may undo exactly when you've made a move since the curtain last rose. All is then as it was
+  // just before your latest. No other command goes back.
+  claim if command is :undo {
+    succeeds == any kept in old @history { kept.turn.play.scene == play_in(old @state).scene }
+  } else {
+    may_follow(old @state, @state)
+  }
+
+  claim if succeeds and command is :undo { is_before_latest_move(self, old self) }
 
   claim if old @state is :behind_curtain(interval) and command is :ready {
     next = interval.finish()
@@ -173,11 +215,17 @@ fn Session.obey(edit self, command: Command) -> List<Text> {
 
   // Only you can raise the curtain, and the sealed swaps aren't read until you do.
   claim before Interval.finish(_) { command is :ready }
-  claim if old @state is :behind_curtain(_) { (@state is :on_stage(_)) == (command is :ready) }
+  claim if old @state is :behind_curtain(_) and command is not :undo {
+    (@state is :on_stage(_)) == (command is :ready)
+  }
 
   // Whenever the stage may have changed, or you ask for it, you're shown it as it is now.
   claim if succeeds and command is :step(_, _) | :wait | :ready | :show(:stage) {
     (old @record).size <= @record.size and result == @screen(news: @record[(old @record).size..])
+  }
+
+  claim if succeeds and command is :undo and (old @history).last() is some(latest) {
+    result == @screen(news: [record.take_back_line(latest.turn.play, latest.turn.move)])
   }
 
   known = @record.size
@@ -209,6 +257,16 @@ fn Session.obey(edit self, command: Command) -> List<Text> {
   @screen(news: @record[known..])
 }
 
+spec fn is_before_latest_move(now: Session, was: Session) -> Bool {
+  was.history.last() is some(latest)
+    and now.state == :on_stage(latest.turn.play)
+    and identical(now.rng, latest.rng)
+    and now.record == latest.record
+    and identical(now.history[..], was.history[..was.history.size - 1])
+    and now.level == was.level
+    and now.has_quit == was.has_quit
+}
+
 spec fn move_named(command: Command, play: Play) -> Move? {
   match command {
     :step(from, to) => Move.step(Step { body: try play.stage.occupant(from), to })
@@ -237,11 +295,7 @@ spec fn follows_rivals_turn(
   state: State,
   lines: [Text],
 ) -> Bool {
-  now = match state {
-    :on_stage(play) => play
-    :behind_curtain(interval) => interval.play
-  }
-
+  now = play_in(state)
   if was.phase() != :turn(:rival) { return now == was and lines == known }
   any move: Move {
     was.is_legal(move)
@@ -310,7 +364,7 @@ fn Session.take_back(edit self) -> List<Text> {
   @rng = latest.rng
   @record = latest.record
   _ = @history.pop()
-  @screen(news: ["Took back move {play.moves_made + 1}: {record.notation(play.stage, move)}."])
+  @screen(news: [record.take_back_line(play, move)])
 }
 
 // Carries on from `play` until the player is needed, and adds what happens to the record's lines.
