@@ -35,8 +35,21 @@ at the end. Your puppets are in capitals.
 | Behind the curtain | `swap a1 c1` | exchange two puppets' heads |
 | | `swap a1 fool` | give a puppet that head, from your box if one is there |
 | | `reset`, `ready` | take back your swaps, or raise the curtain |
-| Any time | `hint`, `notes` | ask the prompter for advice, or for your mistakes so far |
+| Any time | `undo` | take back your latest move |
+| | `hint`, `notes` | ask the prompter for advice, or for your mistakes so far |
 | | `stage`, `record`, `rules`, `help`, `quit` | |
+
+## Taking back a move
+`undo` takes back your latest move, which may be a wait, and all that has happened since. That
+includes the rival's answer and, if the curtain has fallen, your swaps behind it. It's your turn
+again, and the screen says what was taken back.
+
+    Took back move 5: c3xc5.
+
+The move is gone from the record and the notes. If you make it again, the rival answers just as it
+did. Repeat `undo` to go further back, as far as your first move of the scene. **It doesn't go back
+past a curtain that has risen,** because you'd then choose your swaps knowing the rival's. It doesn't
+take back the rival's opening move either, or reopen a play that's over.
 
 ## The prompter
 Asking it changes nothing, and it never sees the rival's sealed swaps.
@@ -78,13 +91,14 @@ Each item says where its proof stops.
   worn then.
 - **Swaps.** Heads change only as the curtain rises, and only `ready` raises it. No puppet moves,
   and each side ends up with heads that it already held. You get the heads that your preview has.
-- **The rival's swaps** are sealed once for each curtain, as it falls, and nothing that you do
-  behind that curtain changes the heads that it gets.
+- **The rival's swaps** are sealed once each time that a curtain falls, and nothing that you do
+  behind it changes the heads that the rival gets, short of undoing the move that brought it down. A
+  curtain that has risen never falls again.
 - **Secrecy.** Behind the curtain, the screen and the reply to every line but `ready`, including
-  hints, notes and refusals, are the same whatever the rival has sealed, and sealing adds nothing to
-  the record. The proof ends at the lines that are handed to src/main.stet. That it prints just
-  those, and draws a new seed and keeps it for the end, is only tested. Nothing is said about how
-  long the rival thinks, or how easily its swaps can be guessed.
+  hints, notes, `undo` and refusals, are the same whatever the rival has sealed, and sealing adds
+  nothing to the record. The proof ends at the lines that are handed to src/main.stet. That it prints
+  just those, and draws a new seed and keeps it for the end, is only tested. Nothing is said about
+  how long the rival thinks, or how easily its swaps can be guessed.
 - **Threats.** The threats that are found are exactly the captures that the rules allow. Each screen
   draws its picture and its threats from the play in progress, or behind the curtain from your
   preview, and a move or `ready` yields a new one. Turning a stage's threats into lines, and passing
@@ -107,14 +121,18 @@ Each item says where its proof stops.
   and then always pick from the top of the ranking, the scene ends at least as well as that move's
   outlook, whatever the rival does. That `hint` prints that ranking for the play in progress, with
   each move once and in order, is only tested.
-- **Notes.** Each move of yours is kept, and earns a note exactly when it wasn't on the top line.
-  What the notes say, and that `notes` prints them, are only tested.
+- **Notes.** Each move of yours is kept until you take it back, and earns a note exactly when it
+  wasn't on the top line. What the notes say, and that `notes` prints them, are only tested.
+- **Undo** is accepted exactly when you've made a move in this scene, or in the one whose curtain is
+  down, and haven't taken it back. The play, the record, the moves that are kept for the notes and
+  the rival's luck are then as they were just before the latest such move, and you're shown that
+  play. No other command goes back. The wording of its news and its refusals is only tested.
 - **Asking changes nothing.** A line that's read as `hint` or `notes` leaves the play, the record and
   the rival's luck as they were. That `--notes` only adds to the end of the output is only tested.
 - **Applause and winning.** Turns alternate, and the scenes are as long as the rules say. Applause
   rises only by 2 for a capture and 1 for standing in that scene's spotlight as it ends. Three
-  captures win at once. Otherwise the play is over after 32 moves, and more applause wins or a tie
-  is a draw. Announcing the result is only tested.
+  captures win at once. Otherwise the play is over once 32 moves stand, and more applause wins or a
+  tie is a draw. Announcing the result is only tested.
 - **No crash or hang.** Setting up a play and answering a line always finish, and never panic. That
   leaves out running out of memory or stack, the first screen, and the reading and printing in
   src/main.stet, which includes `--notes`.
@@ -128,6 +146,7 @@ Each item says where its proof stops.
   rules say.
 - The counts and chances in a hint behind the curtain are tested. On random stages, the chances are
   compared with a model that deals the heads out one by one.
+- Random plays with `undo` have to print the same as a play that's put back to a saved copy instead.
 - Hints and notes are timed against their two seconds, on the slowest stage that a search found.
 - The opening position, the options and the exit codes are tested.
 - Normal has to beat easy in self-play, and hard has to find a win that the others miss.

@@ -20,6 +20,9 @@ pub fn help() -> List<Text> {
       reset         take back all of these swaps
       ready         raise the curtain
     At any time
+      undo          take back your latest move and all that has happened since.
+                    Repeat it to go further, but not past a curtain that has
+                    risen, since you've seen the rival's swaps.
       stage         show the stage and the threats again
       record        show the play so far
       notes         list your moves so far whose outlook was worse than the best

@@ -576,3 +576,11 @@ test "a whole play ends as if its undone moves weren't made, and the end is fina
     ]
   })
 }
+
+test "help explains undo, and where it stops" with scenarios {
+  with_game(() => {
+    help = answers("--seed 1", "", "help\n").join(" ").words().list().join(" ")
+    expect help.contains("At any time undo take back your latest move")
+    expect help.contains("not past a curtain that has risen")
+  })
+}
