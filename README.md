@@ -80,62 +80,62 @@ not you asked for a hint.
       4. d2-d3 (-4). Best (-2): b1-b2, b1-c2
 
 ## What's proved
-Each item says where its proof stops.
+The proofs are about the game and how it obeys each command. **What goes in and comes out is only
+tested:** reading the options, reading your line as a command, wording the reply and printing it, and
+stopping when the play is over. Any other gap is named with its rule.
 - **Heads and bodies.** Every head is on exactly one body, every body is on one square or in one
-  box, and no two puppets share a square. A captured puppet goes into its captor's box, and the
-  boxes hold every body that's off stage, with its head. Drawing them is only tested.
+  box, and no two puppets share a square. A captured puppet goes into its captor's box, with its
+  head.
 - **Movement.** A walker, a hopper and a slider reach exactly the squares that the rules give,
   whatever heads they wear, and nobody slides through a puppet.
-- **Captures.** A move changes no head, and moves one puppet of the side whose turn it is. It
-  removes only an enemy on the square that it reaches, whose head the mover's defeats as both are
-  worn then.
-- **Swaps.** Heads change only as the curtain rises, and only `ready` raises it. No puppet moves,
-  and each side ends up with heads that it already held. You get the heads that your preview has.
-- **The rival's swaps** are sealed once each time that a curtain falls, and nothing that you do
-  behind it changes the heads that the rival gets, short of undoing the move that brought it down. A
-  curtain that has risen never falls again.
-- **Secrecy.** Behind the curtain, the screen and the reply to every line but `ready`, including
-  hints, notes, `undo` and refusals, are the same whatever the rival has sealed, and sealing adds
-  nothing to the record. The proof ends at the lines that are handed to src/main.stet. That it prints
-  just those, and draws a new seed and keeps it for the end, is only tested. Nothing is said about
-  how long the rival thinks, or how easily its swaps can be guessed.
+- **Captures.** A move changes no head, and moves only a puppet of the side whose turn it is. It can
+  capture only an enemy on the square where it lands, and only if the head that it's wearing beats
+  the one that the enemy is wearing.
 - **Threats.** The threats that are found are exactly the captures that the rules allow. Each screen
-  draws its picture and its threats from the play in progress, or behind the curtain from your
-  preview, and a move or `ready` yields a new one. Turning a stage's threats into lines, and passing
-  those on to be printed, are only tested.
-- **Your turn.** You can always wait, and your step is accepted exactly when your puppet reaches the
-  square, and that's empty or has an enemy that it defeats. A line that isn't a command, or a
-  command that's refused, changes nothing. The move that's made is the one in your command, and the
-  rival makes one move whenever it's its turn. Reading a line as a command is only tested.
-- **Your swaps.** At every curtain, you may swap any two of your puppets named by their squares. You
-  may also name a puppet's square and then a head in your box, or a face that just one other wears,
-  if it doesn't wear that too. A swap that's accepted exchanges just the two heads that you named,
-  at least one of which is on a puppet of yours on stage, and `reset` takes back all your swaps.
-  That a swap which names a face first is accepted when it should be is only tested.
-- **The rival's moves** are legal. In every scene, each is one that plain minimax rates best, at the
-  depth of the level that the play began with, so the rival never passes up a move that wins at once.
-  A harder level looks further ahead and weighs more swaps. That it judges an unfinished play well,
-  and chooses good swaps, is only tested.
-- **Outlooks.** After a move, you can be sure of its outlook and of nothing better. The ranking that
-  a hint is written from has every legal move under its own outlook, best first. If you make a move
-  and then always pick from the top of the ranking, the scene ends at least as well as that move's
-  outlook, whatever the rival does. That `hint` prints that ranking for the play in progress, with
-  each move once and in order, is only tested.
+  is drawn from the play as it stands, and you get a new one after a move, `ready` or `undo`. Behind
+  the curtain, it's drawn with your new heads and the rival's old ones.
+- **Your turn.** You can always wait. A move is accepted exactly when your puppet reaches the square,
+  and the square is empty or has an enemy that it beats. The move that's made is the one that you
+  asked for, and the rival makes one move whenever it's its turn. A line that isn't a command, or a
+  command that's refused, changes nothing.
+- **The curtain.** Heads change only as it rises, and only `ready` raises it. No puppet moves, each
+  side ends up with heads that it already held, and yours are where you put them. A curtain that has
+  risen never falls again.
+- **Your swaps.** At every curtain, you may swap any two of your puppets by naming their squares. You
+  may also name a square and then a face, if that face is in your box, or your only head with it is
+  on another puppet. A swap exchanges just the two heads that you named, at least one of which is on
+  stage, and `reset` takes back all your swaps. That other ways of naming a swap are accepted when
+  they should be is only tested.
+- **The rival's swaps** are sealed as the curtain falls. Nothing that you do behind it changes them,
+  unless you undo your last move.
+- **Secrecy.** Behind the curtain, the screen, the record and the reply to every line but `ready` are
+  the same whatever the rival has sealed. That includes hints, notes, `undo` and refusals. The seed
+  would give the swaps away, and that it's new for each play and hidden until the end is only
+  tested. The proof doesn't cover how long the rival thinks, or how easily its swaps can be guessed.
+- **The rival's moves** are legal, and it never passes up a move that wins at once. It looks ahead as
+  many moves as its level allows, but never past the curtain, and makes a move that scores best
+  against your best replies. A harder level allows more moves. That the scores are sensible, apart
+  from a win at once, is only tested. So is how well it chooses its swaps, at any level.
+- **Outlooks.** After a move, you can be sure of its outlook and of nothing better. The prompter ranks
+  every legal move by its outlook, best first. If you make a move and then always pick from the top
+  of the ranking, the scene ends at least as well as that move's outlook, whatever the rival does.
+  That `hint` lists this ranking, with each move once and in order, is only tested.
 - **Notes.** Each move of yours is kept until you take it back, and earns a note exactly when it
-  wasn't on the top line. What the notes say, and that `notes` prints them, are only tested.
-- **Undo** is accepted exactly when you've made a move in this scene, or in the one whose curtain is
-  down, and haven't taken it back. The play, the record, the moves that are kept for the notes and
-  the rival's luck are then as they were just before the latest such move, and you're shown that
-  play. No other command goes back. The wording of its news and its refusals is only tested.
-- **Asking changes nothing.** A line that's read as `hint` or `notes` leaves the play, the record and
-  the rival's luck as they were. That `--notes` only adds to the end of the output is only tested.
-- **Applause and winning.** Turns alternate, and the scenes are as long as the rules say. Applause
-  rises only by 2 for a capture and 1 for standing in that scene's spotlight as it ends. Three
-  captures win at once. Otherwise the play is over once 32 moves stand, and more applause wins or a
-  tie is a draw. Announcing the result is only tested.
-- **No crash or hang.** Setting up a play and answering a line always finish, and never panic. That
-  leaves out running out of memory or stack, the first screen, and the reading and printing in
-  src/main.stet, which includes `--notes`.
+  wasn't at the top of the ranking. That `notes` lists those moves, with the right outlooks and
+  better moves, is only tested.
+- **Undo** is accepted exactly when you have a move left to take back in this scene or, behind the
+  curtain, in the scene that has just ended. The play, the record, the moves that are kept for the
+  notes and the rival's luck are then as they were just before your latest move. No other command
+  takes back a move.
+- **Asking changes nothing.** `hint` and `notes` leave the play, the record and the rival's luck as
+  they were. That `--notes` only adds to the end of the output is only tested.
+- **Applause and winning.** Turns alternate, and the scenes are as long as the rules say. A capture
+  earns 2 applause, standing in the spotlight as a scene ends earns 1, and nothing else earns any.
+  Three captures win at once. Otherwise the play is over after the seventh scene, when more applause
+  wins and a tie is a draw.
+- **No crash or hang.** Setting up a play and working out the reply to a line always finish, and
+  never crash unless memory or stack runs out. That leaves out reading and printing, the first
+  screen, and the notes that `--notes` adds.
 
 ## What's only tested or checked
 - All that's printed is tested: the picture, the boxes, the status line, the record, the refusals
