@@ -98,3 +98,20 @@ pub proof fn your_heads_are_as_previewed(interval: Interval) {
     }
   }
 }
+
+// The record doesn't give the order of the heads in your box, so the rival can't go by it. With the
+// same luck it seals the same swaps, and has the same luck left.
+pub fn rival_ignores_your_box_order(
+  one: Play,
+  another: Play,
+  level: Level,
+  rng: Rng,
+) -> ProofOnly<Bool> {
+  proved require one.phase() is :curtain and one.differs_only_in_your_box_order(another)
+  claim result
+
+  var luck = copy rng, same_luck = copy rng
+  first = Interval.begin(one, level, edit luck)
+  second = Interval.begin(another, level, edit same_luck)
+  proof_only(first.rivals == second.rivals and identical(luck, same_luck))
+}

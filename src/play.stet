@@ -1,7 +1,7 @@
 // The course of a play: turns, scenes, the curtain, applause and the ending.
 import ./grid { Square }
 import ./props { Side, body_count, owner }
-import ./stage { Stage, Step, Swap, is_fair_step, source }
+import ./stage { Stage, Step, Swap, is_exchange, is_fair_step, source }
 
 pub const scene_count = 7
 const moves_per_scene = 5  // It's odd, so that the sides take turns to lead a scene.
@@ -194,4 +194,13 @@ pub fn Play.raise_curtain(edit self, yours: [Swap], rivals: [Swap]) {
   @stage.rearrange(:rival, rivals)
   @stage.rearrange(:you, yours)
   @scene += 1
+}
+
+// Your box has two different faces the other way round, and all else is the same.
+pub spec fn Play.differs_only_in_your_box_order(self, other: Play) -> Bool {
+  [a, b] = @stage.boxed(:you)[..] else return false
+  @stage.heads[a].face != @stage.heads[b].face
+    and is_exchange(@stage, other.stage, Swap { a, b })
+    and other.stage.squares == @stage.squares
+    and other == Play { ..self, stage: other.stage }
 }
