@@ -32,7 +32,8 @@
 13. The prompter never gives away the rival's sealed swaps.
 14. A move that's taken back leaves no trace. The play, the record and the notes go on exactly as if I
     had never made it, so if I make it again, the rival answers just as it did.
-15. A play without `undo` is the same as it was before there was an `undo`, apart from `help`.
+15. A play can be repeated from its record. The same options, seed and moves, with the same faces on
+    my puppets in each scene, give the same record and notes, whichever swaps put those faces there.
 
 ## Other rules
 - A captured puppet goes into its captor's box. The captor may wear the head from the next curtain
@@ -41,6 +42,8 @@
 - The play ends as README.md says: with a third capture, or on applause after seven scenes.
 - When the rival sees nothing to gain by swapping, it may keep its heads. It's fine for the easy
   rival to be easy to guess.
+- At every curtain, the rival chooses its swaps as if your box listed its heads in the order king,
+  wolf, granny, fool, devil. It takes its own box as it is, and neither box is reordered on screen.
 - The spotlight is on c3 in scenes 1 to 3, on b3 in scenes 4 and 5, and on d3 in scenes 6 and 7.
 - Behind the curtain, the picture has your new heads, the rival's old ones and the coming scene's
   spotlight. In place of the threats, it lists who is in reach of whom, whatever their heads.

@@ -8,9 +8,11 @@ and between scenes both sides secretly swap their heads around.
     tmp/main
     tmp/main --level hard --second --seed 7
 
-The levels are `easy`, `normal` and `hard`. `--second` lets the rival open. With the same `--seed`,
-the rival answers the same moves in the same way. `--notes` follows the final record with the
-prompter's notes on your moves.
+The levels are `easy`, `normal` and `hard`. `--second` lets the rival open. `--notes` follows the
+final record with the prompter's notes on your moves.
+
+You can repeat a play from its record. With the same options, `--seed` and moves, and the same faces
+on your puppets in each scene, you get the same record and notes, whichever swaps put the faces there.
 
 ## The rules
 - **Bodies.** A walker steps to any of its eight neighbors, a hopper leaps like a knight, and a
@@ -107,7 +109,8 @@ stopping when the play is over. Any other gap is named with its rule.
   stage, and `reset` takes back all your swaps. That other ways of naming a swap are accepted when
   they should be is only tested.
 - **The rival's swaps** are sealed as the curtain falls. Nothing that you do behind it changes them,
-  unless you undo your last move.
+  unless you undo your last move. Nor does listing two different faces in your box the other way
+  round. That a whole play can be repeated from its record is only tested.
 - **Secrecy.** Behind the curtain, the screen, the record and the reply to every line but `ready` are
   the same whatever the rival has sealed. That includes hints, notes, `undo` and refusals. The seed
   would give the swaps away, and that it's new for each play and hidden until the end is only
@@ -147,6 +150,8 @@ stopping when the play is over. Any other gap is named with its rule.
 - The counts and chances in a hint behind the curtain are tested. On random stages, the chances are
   compared with a model that deals the heads out one by one.
 - Random plays with `undo` have to print the same as a play that's put back to a saved copy instead.
+- Random plays are made twice, with different swaps that give your puppets the same faces, and have
+  to end with the same record. The notes are compared for some of them.
 - Hints and notes are timed against their two seconds, on the slowest stage that a search found.
 - The opening position, the options and the exit codes are tested.
 - Normal has to beat easy in self-play, and hard has to find a win that the others miss.

@@ -26,7 +26,11 @@ pub fn Interval.begin(play: Play, level: Level, edit rng: Rng) -> Interval {
     breadth == level.swap_breadth and depth == level.swap_depth
   }
 
-  rivals = casting.choose_swaps(play, :rival, level.swap_breadth, level.swap_depth, edit rng)
+  claim before casting.choose_swaps(given, _, _, _, _) { given == play.with_your_box_in_order() }
+
+  // The rival guesses your swaps by shuffling your heads, and a shuffle depends on how they lie.
+  seen = play.with_your_box_in_order()
+  rivals = casting.choose_swaps(seen, :rival, level.swap_breadth, level.swap_depth, edit rng)
   Interval { play, rivals, yours: [] }
 }
 

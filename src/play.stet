@@ -196,6 +196,24 @@ pub fn Play.raise_curtain(edit self, yours: [Swap], rivals: [Swap]) {
   @scene += 1
 }
 
+// The same play, but your box lists its heads in the order king, wolf, granny, fool, devil. A third
+// capture ends the play, so at a curtain there are at most two.
+pub fn Play.with_your_box_in_order(self) -> Play {
+  proved require @phase() is :curtain
+  claim result == self or @differs_only_in_your_box_order(result)
+  claim every at in 1..@stage.boxed(:you).size {
+    (bodies, heads) = (result.stage.boxed(:you), result.stage.heads)
+    Int(heads[bodies[at - 1]].face) <= Int(heads[bodies[at]].face)
+  }
+
+  var tidy = copy self
+  if @stage.boxed(:you) is [a, b] and Int(@stage.heads[a].face) > Int(@stage.heads[b].face) {
+    tidy.stage.rearrange(:you, [Swap { a, b }])
+  }
+
+  tidy
+}
+
 // Your box has two different faces the other way round, and all else is the same.
 pub spec fn Play.differs_only_in_your_box_order(self, other: Play) -> Bool {
   [a, b] = @stage.boxed(:you)[..] else return false
