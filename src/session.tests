@@ -635,3 +635,27 @@ test "a play can be repeated, whichever swaps put the same faces on your puppets
   // Those are the two things that the record leaves out, so the rival has to have met both.
   expect reordered_boxes >= 10 and exchanged_twins >= 10
 }
+
+// What's left of a screen in a terminal this high, where you type on the last row.
+fn left_in_view(screen: [Text], rows: Int) -> List<Text> {
+  copy screen.flat_map(line => view.wrap(line)).last_items(rows - 1)
+}
+
+test "at every prompt, 24 rows show the column letters, and 34 show the whole stage" {
+  var tallest = 0
+  for seed in 0..30 {
+    var session = Session.new(:easy, Side.all[seed % 2], seed), rng = random.new(seed)
+    var screen = session.screen(news: session.record[1..])
+    while not session.is_over() {
+      expect left_in_view(screen, 24).has("      a        b        c        d        e")
+      expect audience.puppets(left_in_view(screen, 34)) == audience.puppets(screen)
+      tallest = max(tallest, left_in_view(screen, 34).size)
+
+      // Changing many heads makes for the longest news.
+      if session.state is :behind_curtain(_) { try_heads_on(edit session, edit rng) }
+      screen = next_screen(edit session, edit rng, is_skilled: seed >= 20)
+    }
+  }
+
+  expect tallest >= 31
+}
