@@ -45,6 +45,7 @@
 - At every curtain, the rival chooses its swaps as if your box listed its heads in the order king,
   wolf, granny, fool, devil. It takes its own box as it is, and neither box is reordered on screen.
 - The spotlight is on c3 in scenes 1 to 3, on b3 in scenes 4 and 5, and on d3 in scenes 6 and 7.
+- On every screen, the column letters come just under the stage's bottom border, before "Rival's box".
 - Behind the curtain, the picture has your new heads, the rival's old ones and the coming scene's
   spotlight. In place of the threats, it lists who is in reach of whom, whatever their heads.
 - A threat is a capture that could be made if it were that side's turn, even if the curtain will

@@ -28,7 +28,10 @@ on your puppets in each scene, you get the same record and notes, whichever swap
 
 ## Playing
 The program prints the stage and both sides' threats before each of your moves, and the whole record
-at the end. Your puppets are in capitals.
+at the end. Your puppets are in capitals, and the column letters are under the stage.
+
+The game is best in a terminal of at least 80 by 34. In a shorter one, news can push the top of the
+stage out of sight, and `stage` shows the stage again without the news.
 
 | When | Type | To |
 |-|-|-|
@@ -145,6 +148,7 @@ stopping when the play is over. Any other gap is named with its rule.
   and the breaking of long lines. In random plays, a model that only reads the screen works out the
   threats from the picture, and they have to be the ones that are listed. It also acts out the
   record, which has to give the stage, and checks each spotlight that's named against the record.
+- In random plays, the column letters have to be in sight in 24 rows, and the whole stage in 34.
 - Every pair of names in a swap is tried on random stages, and has to be accepted or refused as the
   rules say.
 - The counts and chances in a hint behind the curtain are tested. On random stages, the chances are

@@ -28,13 +28,13 @@ pub fn score(play: Play) -> Text {
 // The stage, with a reminder of the rules beside it, and both prop boxes.
 pub fn picture(play: Play) -> List<Text> {
   var lines = board(play)
-  for at, note in margin(play) { lines[at + 2] = "{lines[at + 2]}  {note}".trim_end() }
+  for at, note in margin(play) { lines[at + 1] = "{lines[at + 1]}  {note}".trim_end() }
   lines + [prop_box("Rival's box", play.stage, :rival), prop_box("Your box", play.stage, :you)]
 }
 
 fn board(play: Play) -> List<Text> {
   border = "  +{"{"-".repeat(cell_width + 2)}+".repeat(grid.width)}"
-  var lines: List<Text> = ["      a        b        c        d        e", border]
+  var lines: List<Text> = [border]
   for rank in reverse 0..grid.width {
     var upper = "{rank + 1} |", lower = "  |"
     for file in 0..grid.width {
@@ -48,7 +48,8 @@ fn board(play: Play) -> List<Text> {
     lines += [upper, lower, border]
   }
 
-  lines
+  // The letters go underneath, where a short terminal still shows them.
+  lines + ["      a        b        c        d        e"]
 }
 
 fn cell(stage: Stage, square: Square) -> (Text, Text) {

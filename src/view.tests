@@ -9,7 +9,6 @@ fn crossroads() -> Stage {
 
 test "the picture has every head and body, the spotlight and the circle" {
   expect picture(Play.new(crossroads(), :you)) == [
-    "      a        b        c        d        e",
     "  +--------+--------+--------+--------+--------+",
     "5 |        |        | granny |        |        |  king   beats wolf, granny",
     "  |        |        | walks  |        |        |  wolf   beats granny, fool",
@@ -26,6 +25,7 @@ test "the picture has every head and body, the spotlight and the circle" {
     "1 | WOLF   |        | KING   |        |        |",
     "  | HOPS   |        | SLIDES |        |        |",
     "  +--------+--------+--------+--------+--------+",
+    "      a        b        c        d        e",
     "Rival's box: heads granny, devil; bodies walker, hopper",
     "Your box: heads FOOL; bodies walker",
   ]
@@ -38,9 +38,9 @@ test "each scene's picture marks its spotlight, and names it and the next one" {
   wait_until(edit play, 5 * scene - 3)
   lines = picture(play)
   file = "abcde".find(squares[scene - 1][0]) else panic("it's a file")
-  expect lines[8].find('*') == 3 + 9 * file and lines[9].find('*') == 3 + 9 * file
-  expect lines[10].ends_with("* Spotlight: {squares[scene - 1]}")
-  expect lines[11].cut_text("In scene {scene + 1}: ").1.map(name => Text(name))
+  expect lines[7].find('*') == 3 + 9 * file and lines[8].find('*') == 3 + 9 * file
+  expect lines[9].ends_with("* Spotlight: {squares[scene - 1]}")
+  expect lines[10].cut_text("In scene {scene + 1}: ").1.map(name => Text(name))
     == squares.get(scene)
 }
 
@@ -111,7 +111,7 @@ test "any stage's picture shows ten heads and ten bodies, and each puppet on its
     for body, place in stage.squares {
       square = place else continue
       face = stage.heads[body].face.name
-      cell = lines[2 + 3 * (4 - square / 5)][4 + 9 * (square % 5)..].first_bytes(6).trim()
+      cell = lines[1 + 3 * (4 - square / 5)][4 + 9 * (square % 5)..].first_bytes(6).trim()
       expect cell == if body < 5 { face.upper_ascii() } else { Text(face) }
     }
   }
