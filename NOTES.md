@@ -1,11 +1,7 @@
 # Notes
 
 ## Open questions
-- **Should `undo` go back past a curtain that has risen?** The ticket sets no limit, but that would
-  break rule 5. You could say `ready`, read the rival's swaps, undo and make the same move. By rule 14
-  the rival would seal the same swaps, and you'd choose yours knowing them. Sealing new ones would
-  break rule 14 instead. So both rules are kept, and `undo` is refused there. To allow it, rule 5
-  would need an exception.
+None.
 
 ## Rules that must always hold
 1. Every head and every body exists exactly once, on stage or in a prop box, and no two puppets share

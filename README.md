@@ -44,6 +44,8 @@ stage out of sight, and `stage` shows the stage again without the news.
 | | `hint`, `notes` | ask the prompter for advice, or for your mistakes so far |
 | | `stage`, `record`, `rules`, `help`, `quit` | |
 
+`quit` or Ctrl-D prints the record and the seed. Ctrl-C ends the program at once, with no record.
+
 ## Taking back a move
 `undo` takes back your latest move, which may be a wait, and all that has happened since. That
 includes the rival's answer and, if the curtain has fallen, your swaps behind it. It's your turn
