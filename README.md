@@ -18,11 +18,13 @@ on your puppets in each scene, you get the same record and notes, whichever swap
 - **Bodies.** A walker steps to any of its eight neighbors, a hopper leaps like a knight, and a
   slider runs like a rook. You may also wait.
 - **Heads.** You capture by moving onto an enemy whose head yours beats. Each beats the next two in
-  the circle **king, wolf, granny, fool, devil**, and twins can't hurt each other.
+  the circle **king, wolf, granny, fool, devil**, and twins can't hurt each other. Each side starts
+  with one head of each face.
 - **Scenes.** There are seven. The first is one move each, and the rest are five moves in all. Turns
   always alternate, so whoever ends a scene moves second in the next.
 - **The curtain** falls between scenes, and both sides rearrange their heads as they like, in secret.
   A captured puppet goes into its captor's prop box, and the captor may wear its head from then on.
+  Its body never returns.
 - **Winning.** A capture earns 2 applause, and standing in the spotlight as a scene ends earns 1.
   Three captures win at once. Otherwise the side with more applause wins, and a tie is a draw.
 
