@@ -213,7 +213,8 @@ test "bytes that aren't text are refused like any other mistake" with scenarios 
 
 test "a wrong option exits with 2" with scenarios {
   with_game(() => {
-    expect run_command("--level impossible").exit_code == 2
+    result = run_command("--level impossible")
+    expect result.exit_code == 2 and result.stdout == "" and result.stderr.contains("--level")
     expect run_command("--seed many").exit_code == 2
     expect run_command("--help").stdout.contains("--level")
   })
@@ -687,5 +688,203 @@ test "a terminal of 24 rows shows the column letters, just under the stage" with
     shown = conversation(2, input).trim_end().lines().last_items(23).map(line => Text(line))
     expect shown.has(column_letters)
     expect shown.join("\n").contains("--+\n{column_letters}\nRival's box: ")
+  })
+}
+
+test "rules tells the whole game" with scenarios {
+  with_game(() => {
+    expected = """
+      BODIES set how a puppet moves. A walker steps to any neighboring square, even
+      diagonally. A hopper leaps like a knight. A slider runs like a rook.
+
+      HEADS set whom it can capture, by moving onto them. Twins are harmless.
+        king   beats wolf, granny
+        wolf   beats granny, fool
+        granny beats fool, devil
+        fool   beats king, devil
+        devil  beats king, wolf
+
+      SCENES are five moves long, apart from the first, which is one move each. Turns
+      always alternate, so whoever ends a scene moves second in the next.
+
+      THE CURTAIN falls between scenes, and both sides secretly rearrange their heads.
+      A puppet that you capture goes into your prop box, and you may wear its head
+      from the next curtain on. Its body stays in the box.
+
+      APPLAUSE is 2 for a capture, and 1 for standing in the spotlight (*) as the
+      curtain falls. Capture three puppets to win at once. Otherwise, whoever has more
+      applause after seven scenes wins.
+      """
+    expect answers("--seed 2", "", "rules\n").join("\n") == "{expected}\n{move_prompt}"
+  })
+}
+
+test "help lists every command" with scenarios {
+  with_game(() => {
+    expected = """
+      During a scene
+        b1 b2         move a puppet, or capture with it
+        wait          let your turn go by
+        moves         list your legal moves
+        hint          give each move's outlook: the best result that you can be
+                      sure of as this scene ends, as a win, a draw, a loss or your
+                      lead in applause. It doesn't look past the curtain.
+      Behind the curtain
+        swap a1 c1    exchange the heads of two of your puppets
+        swap a1 fool  give a puppet that head, from your box if one is there
+        hint          weigh your heads against the rival's, and give each side's
+                      chance of a threat if the rival's are dealt at random
+        reset         take back all of these swaps
+        ready         raise the curtain
+      At any time
+        undo          take back your latest move and all that has happened since.
+                      Repeat it to go further, but not past a curtain that has
+                      risen, since you've seen the rival's swaps.
+        stage         show the stage and the threats again
+        record        show the play so far
+        notes         list your moves so far whose outlook was worse than the best
+        rules, help, quit
+      """
+    expect answers("--seed 2", "", "HELP\n").join("\n") == "{expected}\n{move_prompt}"
+  })
+}
+
+test "a blank line gets the prompt, and a command that doesn't suit it is refused" with scenarios {
+  with_game(() => {
+    expect answers("--seed 2", "", "\n") == [move_prompt]
+    expect answers("--seed 2", "", each("swap a1 b1\n", "reset\n", "ready\n"))
+      == ["The curtain isn't down.", move_prompt]
+    expect answers("--seed 2", "pass\n", each("moves\n", "b1 b2\n", "wait\n"))
+      == ["Nobody moves while the curtain is down.", swaps_prompt]
+  })
+}
+
+// With seed 5, when the easy rival opens, both sides then have a threat.
+const to_both_threats = "d1 d2\nswap a1 c1\nswap b1 e1\nready\na1 c2\nd2 c3\n"
+  + "swap b1 e1\nswap c1 c2\nswap c2 c3\nready\nc3 d4\n"
+
+test "moves lists where each of your puppets may go, and marks its captures" with scenarios {
+  with_game(() => {
+    expect answers("--seed 2", "", "moves\n") == [
+      "WOLF a1 hops to c2 b3",
+      "FOOL b1 walks to a2 b2 c2",
+      "KING c1 slides to c2 c3 c4",
+      "GRANNY d1 walks to c2 d2 e2",
+      "DEVIL e1 hops to c2 d3",
+      move_prompt,
+    ]
+    expect answers("--level easy --seed 5 --second", to_both_threats, "moves\n") == [
+      "GRANNY c2 hops to a1 a3 e3 b4",
+      "FOOL b1 walks to a1 a2 b2",
+      "KING c1 slides to d1",
+      "WOLF d4 walks to d3 e3 c4 e4 xc5 xd5",
+      "DEVIL e1 hops to d3",
+      move_prompt,
+    ]
+  })
+}
+
+test "each illegal move is refused with its reason, and you may still capture" with scenarios {
+  with_game(() => {
+    input = "a1 a1\nb1 c1\nb1 d1\nc1 a1\nc3 a1\nd4 c3\nd4 e5\n"
+    options = "--level easy --seed 5 --second"
+    expect answers(options, to_both_threats, input).filter(line => line != move_prompt) == [
+      "Nobody is on a1.",
+      "Your own puppet is on c1.",
+      "Your walker on b1 can't reach d1.",
+      "Your slider's way to a1 is blocked.",
+      "The wolf c3 is the rival's.",
+      "WOLF doesn't beat wolf.",
+      "WOLF doesn't beat devil.",
+    ]
+    expect answers(options, "{to_both_threats}{input}", "d4c5\n").ends_with([
+      " 10. You:   WOLF walks d4xc5 and captures the fool",
+      " 11. Rival: wolf slides c3xc2 and captures the GRANNY",
+      "",
+      "Scene 3 of 7, move 5 of 5. Applause: you 3, rival 3.",
+      "You threaten: KING c1 > wolf c2, WOLF c5 > granny d5, DEVIL e1 > wolf c2",
+      "Rival threatens: nothing",
+      move_prompt,
+    ])
+  })
+}
+
+test "each illegal swap is refused with its reason, and the others stand" with scenarios {
+  with_game(() => {
+    earlier = "c1 c3\nswap a1 e1\nswap b1 c3\nswap e1 c3\nready\nc3 e3\nd1 c2\ne3 c3\n"
+      + "swap a1 c2\nswap b1 e1\nswap e1 c3\nswap c2 c3\nready\ne1 d3\nd3 e5\n"
+    input = "swap fool a1\nswap e5 fool\nswap e5 a5\nswap c1 e5\nswap wolf granny\n"
+    expect answers("--seed 2", earlier, input).filter(line => line != swaps_prompt) == [
+      "Your heads: FOOL a1, FOOL b1, WOLF e5, GRANNY in the box",
+      "Two of your puppets wear a fool head. Name a square.",
+      "The king a5 is the rival's.",
+      "Nobody is on c1.",
+      "Your heads: FOOL a1, FOOL b1, GRANNY e5, WOLF in the box",
+    ]
+    expect answers("--seed 2", "{earlier}{input}stage\n", "ready\n").ends_with([
+      "Your box: heads WOLF; bodies hopper",
+      "",
+      "Scene 4",
+      "     Your heads:    a1 GRANNY to FOOL, e5 WOLF to GRANNY",
+      "     Rival's heads: d4 granny to king",
+      "",
+      "Scene 4 of 7, move 1 of 5. Applause: you 4, rival 4.",
+      "You threaten: FOOL a1 > devil c2, FOOL b1 > devil c2",
+      "Rival threatens: king d4 > GRANNY e5, wolf d5 > GRANNY e5",
+      move_prompt,
+    ])
+  })
+}
+
+test "equal applause after the last scene is a draw" with scenarios {
+  with_game(() => {
+    input = "b1 b2\nswap c1 b2\nswap d1 b2\nswap e1 b2\nready\ne1 d3\nd3 e1\nswap a1 b2\n"
+      + "swap d1 b2\nready\nb2 a2\nd1 d2\nc1 b1\nswap a1 e1\nswap a2 d2\nready\nb1 c1\n"
+      + "d2 d3\nswap e1 c1\nswap a2 d3\nswap c1 d3\nready\nc1 c3\nd3 e3\na1 c2\n"
+      + "swap e3 granny\nswap c3 devil\nswap c2 wolf\nready\ne1 d3\nc2 b4\nswap e3 c3\n"
+      + "swap c3 wolf\nswap d3 b4\nswap b4 granny\nready\ne3 d4\nb4 c2\nwait\n"
+    result = run_command("--level easy --seed 21 --second", input: input)
+    expect result.exit_code == 0 and result.stdout.lines().ends_with([
+      " 32. You:   wait",
+      "     Curtain. You hold the spotlight on d3.",
+      "It's a draw. Applause: you 6, rival 6.",
+    ])
+  })
+}
+
+test "you win on applause" with scenarios {
+  with_game(() => {
+    input = "c1 c3\nswap a1 c3\nswap b1 e1\nswap d1 e1\nswap e1 c3\nready\nc3 b3\nb3 a3\n"
+      + "a3 a2\nswap a1 d1\nswap b1 a2\nswap d1 e1\nswap e1 a2\nready\na1 c2\nb1 b2\n"
+      + "swap d1 a2\nswap a2 c2\nready\nc2 a1\nb2 b3\na2 e2\nswap d1 b3\nswap a1 e2\n"
+      + "swap b3 e2\nready\nb3 b2\ne2 d2\nswap a1 d2\nswap b2 d2\nready\nd2 d3\nd3 c3\n"
+      + "b2 a2\nswap d1 a1\nswap a1 fool\nswap c3 granny\nready\nc3 d3\nd3 d1\n"
+    result = run_command("--level normal --seed 58 --notes", input: input)
+    expect result.exit_code == 0 and result.stdout.lines().ends_with([
+      " 32. Rival: granny hops c4-e3",
+      "     Curtain. Nobody holds the spotlight on d3.",
+      "You win on applause. Applause: you 6, rival 5.",
+      "",
+      "Notes on your moves:",
+      "  7. a3-a2 (+1). Best (+2): a3-c3",
+      "  9. a1-c2 (-1). Best (0): a2-a3, a2-b2",
+      " 25. d3-c3 (+1). Best (+3): b2-c2, b2-c3",
+    ])
+  })
+}
+
+test "the rival wins on applause" with scenarios {
+  with_game(() => {
+    input = "c1 c3\nswap a1 c3\nswap b1 c3\nswap e1 c3\nready\nc3 b3\nb3 b4\nb4 a4\n"
+      + "swap d1 e1\nswap e1 a4\nready\na1 c2\nb1 a2\nswap d1 c2\nswap a4 wolf\n"
+      + "swap c2 a2\nswap a2 granny\nready\nc2 b4\na4 a5\na2 b3\nswap d1 fool\nswap b4 b3\n"
+      + "swap b3 king\nready\nb3 a4\nb4 a2\nswap a4 a2\nready\nd1 e1\na4 b4\na2 c1\n"
+      + "swap e1 wolf\nready\nc1 e2\ne1 d1\n"
+    result = run_command("--level normal --seed 36", input: input)
+    expect result.exit_code == 0 and result.stdout.lines().ends_with([
+      " 32. Rival: wolf slides d5-c5",
+      "     Curtain. Nobody holds the spotlight on d3.",
+      "The rival wins on applause. Applause: you 6, rival 7.",
+    ])
   })
 }
