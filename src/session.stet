@@ -17,9 +17,6 @@ import ./view
 
 type State = on_stage(Play) | behind_curtain(Interval)
 
-// A move of yours, with the rival's luck and the record as they were just before it.
-type Checkpoint { turn: Turn, rng: Rng, record: List<Text> }
-
 pub type Session {
   level: Level,
   rng: Rng,
@@ -59,23 +56,6 @@ spec fn may_follow(before: State, after: State) -> Bool {
     (:behind_curtain(was), :on_stage(now)) =>
       now == was.finish() or is_later_in_scene(was.finish(), now)
   }
-}
-
-// The only way back is to an earlier turn of the same scene, where the same heads were worn.
-spec fn is_rewound(before: State, after: State) -> Bool {
-  after is :on_stage(now) and is_later_in_scene(now, play_in(before))
-}
-
-// Each move that's kept came before the later ones, and before the play in progress.
-spec fn leads_up_to(history: [Checkpoint], now: Play) -> Bool {
-  every at in 0..history.size {
-    is_later(history[at].turn.play, now)
-      and every earlier in 0..at { is_later(history[earlier].turn.play, history[at].turn.play) }
-  }
-}
-
-spec fn is_later(was: Play, now: Play) -> Bool {
-  now.scene > was.scene or is_later_in_scene(was, now)
 }
 
 spec fn is_later_in_scene(was: Play, now: Play) -> Bool {
@@ -153,24 +133,7 @@ fn Session.obey(edit self, command: Command) -> List<Text> {
     is_answered(play, move, old @record, self)
   }
 
-  // Each move of yours is kept for the notes and for undo, with the play that you saw and the luck
-  // and the record of that moment. Nothing else is kept, and only undo drops any.
-  claim if succeeds and old @state is :on_stage(play) and move_named(command, play) is some(move) {
-    kept = Checkpoint { turn: Turn.new(play, move), rng: old @rng, record: old @record }
-    identical(@history, old @history + [kept])
-  } else {
-    command is :undo or identical(@history, old @history)
-  }
-
-  // You may undo exactly when you've made a move since the curtain last rose. All is then as it was
-  // just before your latest. No other command goes back.
-  claim if command is :undo {
-    succeeds == any kept in old @history { kept.turn.play.scene == play_in(old @state).scene }
-  } else {
-    may_follow(old @state, @state)
-  }
-
-  claim if succeeds and command is :undo { is_before_latest_move(self, old self) }
+  claim keeps_rules_of_undo(old self, command, succeeds, self)
 
   claim if old @state is :behind_curtain(interval) and command is :ready {
     next = interval.finish()
@@ -257,16 +220,6 @@ fn Session.obey(edit self, command: Command) -> List<Text> {
   @screen(news: @record[known..])
 }
 
-spec fn is_before_latest_move(now: Session, was: Session) -> Bool {
-  was.history.last() is some(latest)
-    and now.state == :on_stage(latest.turn.play)
-    and identical(now.rng, latest.rng)
-    and now.record == latest.record
-    and identical(now.history[..], was.history[..was.history.size - 1])
-    and now.level == was.level
-    and now.has_quit == was.has_quit
-}
-
 spec fn move_named(command: Command, play: Play) -> Move? {
   match command {
     :step(from, to) => Move.step(Step { body: try play.stage.occupant(from), to })
@@ -344,27 +297,9 @@ fn Session.interval(self) -> Interval {
 fn Session.take_your_turn(edit self, play: Play, move: Move) {
   proved require @state == :on_stage(play) and play.is_legal(move)
 
-  @history.push(Checkpoint { turn: Turn.new(play, move), rng: @rng, record: @record })
+  @history.push(@checkpoint(Turn.new(play, move)))
   next = perform(play, move, edit @record)
   @state = give_rival_its_turn(next, @level, edit @rng, edit @record)
-}
-
-fn Session.take_back(edit self) -> List<Text> {
-  latest = @history.last() else fail Refusal { message: "There's no move to take back." }
-  Turn { play, move } = latest.turn
-
-  // Making the move again would seal the same swaps, and this time you'd know them.
-  if play.scene != @play().scene {
-    fail Refusal {
-      message: "You've seen the rival's swaps since your last move, so it can't be taken back.",
-    }
-  }
-
-  @state = :on_stage(play)
-  @rng = latest.rng
-  @record = latest.record
-  _ = @history.pop()
-  @screen(news: [record.take_back_line(play, move)])
 }
 
 // Carries on from `play` until the player is needed, and adds what happens to the record's lines.
