@@ -1,5 +1,5 @@
 // One play against the computer. It takes the player's lines, and returns the lines to print.
-part secrecy, undo
+part screen, secrecy, undo
 
 import random { Rng }
 import ./command { Command, Topic }
@@ -182,14 +182,7 @@ fn Session.obey(edit self, command: Command) -> List<Text> {
     (@state is :on_stage(_)) == (command is :ready)
   }
 
-  // Whenever the stage may have changed, or you ask for it, you're shown it as it is now.
-  claim if succeeds and command is :step(_, _) | :wait | :ready | :show(:stage) {
-    (old @record).size <= @record.size and result == @screen(news: @record[(old @record).size..])
-  }
-
-  claim if succeeds and command is :undo and (old @history).last() is some(latest) {
-    result == @screen(news: [record.take_back_line(latest.turn.play, latest.turn.move)])
-  }
+  claim if succeeds { keeps_rules_of_screen(old self, command, result, self) }
 
   known = @record.size
   match command {
@@ -343,66 +336,4 @@ fn Session.raise_curtain(edit self, interval: Interval) {
   next = interval.finish()
   @record += record.scene_lines(interval.play.stage, next)
   @state = give_rival_its_turn(next, @level, edit @rng, edit @record)
-}
-
-// The news goes below the picture, where a short terminal still shows it.
-pub fn Session.screen(self, news: [Text]) -> List<Text> {
-  (play, dangers) = match @state {
-    :on_stage(play) => (play, view.threats(play.stage))
-    :behind_curtain(interval) => (interval.preview(), view.exposure(interval.preview().stage))
-  }
-
-  var lines: List<Text> = [""]
-  lines += view.picture(play)
-  if not news.is_empty() { lines += [""] + news }
-  if not @is_over() { lines += ["", @status()] + dangers + [@prompt()] }
-  lines
-}
-
-// The picture and the threats are of the play in progress, or of its preview behind the curtain.
-// These claims aren't on `screen` itself, where they would hide its code from the proofs of
-// secrecy.
-pub proof fn screen_shows_the_play(session: Session, news: [Text]) {
-  claim match session.state {
-    :on_stage(play) => shows(session.screen(news), view.picture(play))
-    :behind_curtain(interval) => shows(session.screen(news), view.picture(interval.preview()))
-  }
-
-  claim session.is_over() or match session.state {
-    :on_stage(play) => warns_of(session.screen(news), view.threats(play.stage))
-    :behind_curtain(interval) =>
-      warns_of(session.screen(news), view.exposure(interval.preview().stage))
-  }
-}
-
-// The picture comes first, after a blank line.
-spec fn shows(screen: [Text], picture: [Text]) -> Bool {
-  picture.size < screen.size and screen[1..picture.size + 1] == picture
-}
-
-// The dangers come last, before the prompt.
-spec fn warns_of(screen: [Text], dangers: [Text]) -> Bool {
-  dangers.size < screen.size and screen[screen.size - 1 - dangers.size..screen.size - 1] == dangers
-}
-
-fn Session.status(self) -> Text {
-  match @state {
-    :on_stage(play) => {
-      length = scene_length(play.scene)
-      move = length - play.moves_left_in_scene() + 1
-      "Scene {play.scene} of {scene_count}, move {move} of {length}. {view.score(play)}"
-    }
-    :behind_curtain(interval) => {
-      play = interval.play
-      leader = if play.mover() == :you { "You lead" } else { "It leads" }
-      "The rival has sealed its swaps. {leader} scene {play.scene + 1}. {view.score(play)}"
-    }
-  }
-}
-
-fn Session.prompt(self) -> Text {
-  match @state {
-    :on_stage(_) => "Your move? (FROM TO, wait, moves, help)"
-    :behind_curtain(_) => "Your swaps? (swap SQUARE SQUARE, swap SQUARE HEAD, reset, ready)"
-  }
 }
