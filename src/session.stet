@@ -1,8 +1,9 @@
 // One play against the computer. It takes the player's lines, and returns the lines to print.
-part screen, secrecy, undo
+part moves, screen, secrecy, undo
 
 import random { Rng }
 import ./command { Command, Topic }
+import ./grid { Square }
 import ./guide
 import ./interval { Interval }
 import ./level { Level }
@@ -118,21 +119,7 @@ fn Session.obey(edit self, command: Command) -> List<Text> {
   // A command that's refused changes nothing, not even the rival's luck.
   claim if fails { identical(self, old self) }
 
-  // On your turn you may always wait, and may take any legal step. Then the play has moved on.
-  claim if old @state is :on_stage(_) and command is :wait { succeeds }
-  claim if old @state is :on_stage(play) and command is :step(from, to) {
-    succeeds
-      == (play.stage.occupant(from) is some(body) and play.is_legal(:step(Step { body, to })))
-  }
-
-  claim if succeeds and command is :wait | :step(_, _) { @state != old @state }
-
-  // The move that's made is the one that you asked for, and the rival answers with at most one.
-  // The record gains just those, so it can't hint at swaps that were sealed meanwhile.
-  claim if succeeds and old @state is :on_stage(play) and move_named(command, play) is some(move) {
-    is_answered(play, move, old @record, self)
-  }
-
+  claim keeps_rules_of_moves(old self, command, succeeds, self)
   claim keeps_rules_of_undo(old self, command, succeeds, self)
 
   claim if old @state is :behind_curtain(interval) and command is :ready {
@@ -186,11 +173,8 @@ fn Session.obey(edit self, command: Command) -> List<Text> {
 
   known = @record.size
   match command {
-    :step(from, to) => {
-      play = @scene_in_progress()
-      @take_your_turn(play, :step(referee.check_step(play.stage, from, to)))
-    }
-    :wait => @take_your_turn(@scene_in_progress(), :wait)
+    :step(from, to) => return @step(from, to)
+    :wait => return @wait()
     :swap(first, second) => {
       var interval = @interval()
       interval.swap(referee.check_swap(interval.preview().stage, first, second))
@@ -211,44 +195,6 @@ fn Session.obey(edit self, command: Command) -> List<Text> {
   }
 
   @screen(news: @record[known..])
-}
-
-spec fn move_named(command: Command, play: Play) -> Move? {
-  match command {
-    :step(from, to) => Move.step(Step { body: try play.stage.occupant(from), to })
-    :wait => Move.wait
-    else => none
-  }
-}
-
-spec fn is_answered(play: Play, move: Move, known: [Text], now: Session) -> Bool {
-  next = play_after(play, move)
-  follows_rivals_turn(
-    next,
-    now.level,
-    known + record.move_lines(play, move, next),
-    now.state,
-    now.record,
-  )
-}
-
-// If it was the rival's turn, it has made one legal move that its level's search rates best, and
-// that's recorded. Nothing else is new.
-spec fn follows_rivals_turn(
-  was: Play,
-  level: Level,
-  known: [Text],
-  state: State,
-  lines: [Text],
-) -> Bool {
-  now = play_in(state)
-  if was.phase() != :turn(:rival) { return now == was and lines == known }
-  any move: Move {
-    was.is_legal(move)
-      and search.is_rated_best(was, move, level.move_depth)
-      and now == play_after(was, move)
-      and lines == known + record.move_lines(was, move, now)
-  }
 }
 
 fn Session.show(self, topic: Topic) -> List<Text> {
@@ -277,49 +223,9 @@ fn Session.play(self) -> Play {
   }
 }
 
-fn Session.scene_in_progress(self) -> Play {
-  :on_stage(play) = @state else fail Refusal { message: "Nobody moves while the curtain is down." }
-  play
-}
-
 fn Session.interval(self) -> Interval {
   :behind_curtain(interval) = @state else fail Refusal { message: "The curtain isn't down." }
   interval
-}
-
-fn Session.take_your_turn(edit self, play: Play, move: Move) {
-  proved require @state == :on_stage(play) and play.is_legal(move)
-
-  @history.push(@checkpoint(Turn.new(play, move)))
-  next = perform(play, move, edit @record)
-  @state = give_rival_its_turn(next, @level, edit @rng, edit @record)
-}
-
-// Carries on from `play` until the player is needed, and adds what happens to the record's lines.
-fn give_rival_its_turn(play: Play, level: Level, edit rng: Rng, edit lines: List<Text>) -> State {
-  claim is_up_to_you(result)
-  claim follows_rivals_turn(play, level, old lines, result, lines)
-
-  latest = if play.phase() == :turn(:rival) {
-    perform(play, search.best_move(play, level.move_depth, edit rng), edit lines)
-  } else {
-    play
-  }
-
-  if latest.phase() is :curtain {
-    :behind_curtain(Interval.begin(latest, level, edit rng))
-  } else {
-    :on_stage(latest)
-  }
-}
-
-// Records a move, and returns the play after it.
-fn perform(play: Play, move: Move, edit lines: List<Text>) -> Play {
-  proved require play.is_legal(move)
-
-  next = play_after(play, move)
-  lines += record.move_lines(play, move, next)
-  next
 }
 
 fn Session.rehearse(edit self, take interval: Interval) -> List<Text> {
