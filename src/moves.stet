@@ -2,6 +2,8 @@
 part of session
 
 fn Session.step(edit self, from: Square, to: Square) -> List<Text> {
+  proved require not @is_over()
+
   play = @scene_in_progress()
   @take_your_turn(play, :step(referee.check_step(play.stage, from, to)))
 }

@@ -1,8 +1,15 @@
 // One play against the computer. It takes the player's lines, and returns the lines to print.
-part moves, screen, secrecy, undo
+//
+// This file passes each command to one of its parts, which has that subject's code and its rules:
+// - moves.stet makes your move, and gives the rival its turn.
+// - curtain.stet makes your swaps, and raises the curtain.
+// - undo.stet keeps the history, and takes back a move.
+// - screen.stet lays out the screen.
+// - secrecy.stet proves that no reply gives away the rival's swaps.
+part moves, curtain, undo, screen, secrecy
 
 import random { Rng }
-import ./command { Command, Topic }
+import ./command { Command, HeadName, Topic }
 import ./grid { Square }
 import ./guide
 import ./interval { Interval }
@@ -119,82 +126,35 @@ fn Session.obey(edit self, command: Command) -> List<Text> {
   // A command that's refused changes nothing, not even the rival's luck.
   claim if fails { identical(self, old self) }
 
+  // Each of these is spelled out in the part that has its code.
   claim keeps_rules_of_moves(old self, command, succeeds, self)
+  claim keeps_rules_of_curtain(old self, command, succeeds, self)
   claim keeps_rules_of_undo(old self, command, succeeds, self)
-
-  claim if old @state is :behind_curtain(interval) and command is :ready {
-    next = interval.finish()
-    follows_rivals_turn(
-      next,
-      @level,
-      old @record + record.scene_lines(interval.play.stage, next),
-      @state,
-      @record,
-    )
-  }
-
-  // At every curtain, a swap is accepted exactly when the referee allows it, and it allows any two
-  // of your puppets.
-  claim if old @state is :behind_curtain(was) and command is :swap(first, second) {
-    succeeds == (referee.check_swap(was.preview().stage, first, second) returns _)
-  }
-
-  // A swap exchanges just the two heads that you name, and you wear at least one of them. A reset
-  // takes back every swap.
-  claim if succeeds and old @state is :behind_curtain(was) and command is :swap(first, second) {
-    seen = was.preview().stage
-    @state is :behind_curtain(now) and any swap: Swap {
-      referee.is_named(seen, swap.a, first)
-        and referee.is_named(seen, swap.b, second)
-        and referee.involves_your_puppet(seen, swap)
-        and is_exchange(seen, now.preview().stage, swap)
-    }
-  }
-
-  claim if old @state is :behind_curtain(was) and command is :reset {
-    @state is :behind_curtain(now) and now.preview().stage.heads == was.play.stage.heads
-  }
+  claim if succeeds { keeps_rules_of_screen(old self, command, result, self) }
 
   // The rival tries as hard as its level says.
   claim before search.best_move(_, depth, _) { depth == (old @level).move_depth }
   claim before Interval.begin(_, level, _) { level == old @level }
 
-  // The rival isn't even asked for swaps while the curtain is down.
+  // The rival isn't even asked for swaps while the curtain is down, and those that it has sealed
+  // aren't read until you raise it.
   claim Interval.begin.calls.size <= 1
   claim if old @state is :behind_curtain(_) { Interval.begin never called }
-
-  // Only you can raise the curtain, and the sealed swaps aren't read until you do.
   claim before Interval.finish(_) { command is :ready }
-  claim if old @state is :behind_curtain(_) and command is not :undo {
-    (@state is :on_stage(_)) == (command is :ready)
-  }
 
-  claim if succeeds { keeps_rules_of_screen(old self, command, result, self) }
-
-  known = @record.size
   match command {
-    :step(from, to) => return @step(from, to)
-    :wait => return @wait()
-    :swap(first, second) => {
-      var interval = @interval()
-      interval.swap(referee.check_swap(interval.preview().stage, first, second))
-      return @rehearse(interval)
-    }
-    :reset => {
-      var interval = @interval()
-      interval.reset()
-      return @rehearse(interval)
-    }
-    :ready => @raise_curtain(@interval())
-    :undo => return @take_back()
-    :show(topic) => return @show(topic)
+    :step(from, to) => @step(from, to)
+    :wait => @wait()
+    :swap(first, second) => @swap(first, second)
+    :reset => @reset()
+    :ready => @raise_curtain()
+    :undo => @take_back()
+    :show(topic) => @show(topic)
     :quit => {
       @has_quit = true
-      return []
+      []
     }
   }
-
-  @screen(news: @record[known..])
 }
 
 fn Session.show(self, topic: Topic) -> List<Text> {
@@ -221,25 +181,4 @@ fn Session.play(self) -> Play {
     :on_stage(play) => play
     :behind_curtain(interval) => interval.play
   }
-}
-
-fn Session.interval(self) -> Interval {
-  :behind_curtain(interval) = @state else fail Refusal { message: "The curtain isn't down." }
-  interval
-}
-
-fn Session.rehearse(edit self, take interval: Interval) -> List<Text> {
-  proved require @state is :behind_curtain(current) and interval.has_same_seal(current)
-
-  heads = view.your_heads(interval.preview().stage)
-  @state = :behind_curtain(interval)
-  [heads, @prompt()]
-}
-
-fn Session.raise_curtain(edit self, interval: Interval) {
-  proved require @state == :behind_curtain(interval)
-
-  next = interval.finish()
-  @record += record.scene_lines(interval.play.stage, next)
-  @state = give_rival_its_turn(next, @level, edit @rng, edit @record)
 }
