@@ -1,5 +1,4 @@
 import ./audience
-import ./grid
 import ./helpers { random_stage, stage_of, wait_until }
 import ./props
 
@@ -11,6 +10,99 @@ fn session_after(lines: [Text], seed: Int = 1) -> Session {
   }
 
   session
+}
+
+// A session that's picked up at this play, where it's your turn.
+pub fn session_at(play: Play, level: Level = :easy, seed: Int = 1) -> Session {
+  Session { ..Session.new(level, :you, seed), state: :on_stage(play) }
+}
+
+// Someone who plays at random, and the latest screen that they were shown. Random moves are soon
+// routed, so it takes a skilled player to see the last scenes.
+pub data Player { session: Session, screen: List<Text>, rng: Rng, is_skilled: Bool }
+
+// The seed settles who opens, the rival's luck and the player's choices.
+pub fn Player.new(seed: Int, is_skilled: Bool = false, level: Level = :easy) -> Player {
+  Player.joining(Session.new(level, Side.all[seed % 2], seed), seed, is_skilled)
+}
+
+pub fn Player.joining(session: Session, seed: Int, is_skilled: Bool) -> Player {
+  screen = session.screen(news: session.record[1..])
+  Player { session, screen, rng: random.new(seed), is_skilled }
+}
+
+// Makes a move. Behind the curtain, it raises the curtain or else tries a swap and looks at it.
+pub fn Player.take_turn(edit self) {
+  if @session.state is :on_stage(_) {
+    move = @choose_move()
+    @screen = @session.respond(move)
+  } else if @rng.below(2) == 0 {
+    @screen = @session.respond("ready")
+  } else {
+    faces = @rng.sample(props.Face.all, 2)
+    _ = @session.respond("swap {faces[0].name} {faces[1].name}")
+    @screen = @session.respond("stage")
+  }
+}
+
+// A legal move, as it's typed.
+pub fn Player.choose_move(edit self) -> Text {
+  play = @session.play()
+  moves: List<Move> = if @is_skilled {
+    [search.best_move(play, 2, edit @rng)]
+  } else {
+    play.moves()
+  }
+
+  some(:step(step)) = @rng.choice(moves) else return "wait"
+  from = play.stage.squares[step.body] else panic("it's on stage")
+  "{grid.name(from)} {grid.name(step.to)}"
+}
+
+// Types a line that's often legal, and often isn't, and returns that line.
+fn Player.type_anything(edit self) -> Text {
+  from = grid.name(@rng.below(grid.square_count))
+  to = grid.name(@rng.below(grid.square_count))
+  line: Text = match @rng.below(40) {
+    0 => "wait"
+    1 => "ready"
+    2..=9 => "swap {from} {props.Face.all[@rng.below(5)].name}"
+    else => "{from} {to}"
+  }
+
+  _ = @session.respond(line)
+  line
+}
+
+// Has the player `act` at each prompt until the play is over, and returns them as they are then.
+pub fn play_out(take player: Player, act: fn(edit Player)) -> Player {
+  while not player.session.is_over() { act(edit player) }
+  player
+}
+
+// The player as they were at each prompt of a play, and at its end.
+data RandomPlay { prompts: List<Player>, end: Player }
+
+fn random_play(seed: Int, is_skilled: Bool = false) -> RandomPlay {
+  var prompts = List<Player>()
+  end = play_out(Player(seed, is_skilled), (edit player) => {
+    prompts.push(player)
+    player.take_turn()
+  })
+
+  RandomPlay { prompts, end }
+}
+
+// The puppets that ought to be in a stage's picture, from a1 to e5.
+fn puppets_on(stage: Stage) -> List<audience.Puppet> {
+  List.filled_by(grid.square_count, square => square).filter_map(square => {
+    body = try stage.squares.find(square)
+    words = [stage.heads[body].face.name, props.gait(body).name].map(word => {
+      if body < 5 { word.upper_ascii() } else { Text(word) }
+    })
+
+    audience.Puppet { face: words[0], gait: words[1], file: square % 5, rank: square / 5 }
+  })
 }
 
 const to_first_curtain: List<Text> = ["wait"]
@@ -94,18 +186,6 @@ test "the curtain before scene 3 doesn't put the next scene's spotlight on b3" {
   expect not shown.contains("Next scene: b3")
 }
 
-// A line that's often legal, and often isn't.
-fn random_line(edit rng: Rng) -> Text {
-  from = grid.name(rng.below(grid.square_count))
-  to = grid.name(rng.below(grid.square_count))
-  match rng.below(40) {
-    0 => "wait"
-    1 => "ready"
-    2..=9 => "swap {from} {props.Face.all[rng.below(5)].name}"
-    else => "{from} {to}"
-  }
-}
-
 // Every kind of command that leaves the curtain down, with every head's name, and some lines that
 // aren't commands.
 fn lines_behind_the_curtain(stage: Stage) -> List<Text> {
@@ -120,38 +200,41 @@ fn lines_behind_the_curtain(stage: Stage) -> List<Text> {
   lines + topics + ["reset", "stage", "quit"]
 }
 
+fn expect_same_replies(sealed: Session, resealed: Session) {
+  var one = copy sealed, another = copy resealed
+  expect one.screen(news: []) == another.screen(news: [])
+  for line in lines_behind_the_curtain(sealed.play().stage) {
+    expect one.respond(line) == another.respond(line)
+  }
+
+  expect one.record == another.record
+
+  // Taking back the move that brought the curtain down gives nothing away either.
+  one = copy sealed
+  another = copy resealed
+  expect one.respond("undo") == another.respond("undo") and one.state is :on_stage(_)
+}
+
 // Plays a whole play, and returns the scenes whose curtains were tried with two different seals.
 fn check_secrecy(seed: Int, is_skilled: Bool) -> List<Int> {
-  var session = Session.new(:easy, Side.all[seed % 2], seed), rng = random.new(seed)
   var scenes = List<Int>()
-  while not session.is_over() {
-    :behind_curtain(sealed) = session.state else {
-      _ = if is_skilled {
-        next_screen(edit session, edit rng, is_skilled)
-      } else {
-        session.respond(random_line(edit rng))
-      }
-
-      continue
+  _ = play_out(Player(seed, is_skilled), (edit player) => {
+    :behind_curtain(sealed) = player.session.state else {
+      if is_skilled { player.take_turn() } else { _ = player.type_anything() }
+      return
     }
 
-    resealed = Interval.begin(sealed.play, :normal, edit rng)
+    resealed = Interval.begin(sealed.play, :normal, edit player.rng)
     if resealed.finish() != sealed.finish() { scenes.push(sealed.play.scene) }
-    resealed_session = Session { ..session, level: :normal, rng, state: :behind_curtain(resealed) }
-    var one = copy session, another = copy resealed_session
-    expect one.screen(news: []) == another.screen(news: [])
-    for line in lines_behind_the_curtain(sealed.play.stage) {
-      expect one.respond(line) == another.respond(line)
-    }
+    expect_same_replies(player.session, Session {
+      ..player.session,
+      level: :normal,
+      rng: player.rng,
+      state: :behind_curtain(resealed),
+    })
 
-    expect one.record == another.record
-
-    // Taking back the move that brought the curtain down gives nothing away either.
-    one = copy session
-    another = copy resealed_session
-    expect one.respond("undo") == another.respond("undo") and one.state is :on_stage(_)
-    _ = session.respond("ready")
-  }
+    _ = player.session.respond("ready")
+  })
 
   scenes
 }
@@ -165,53 +248,21 @@ test "nothing that's printed behind any curtain depends on the rival's swaps" {
 }
 
 test "whatever is typed, the play ends, and heads change only as the curtain rises" {
-  seed = each(0..20)
-  var session = Session.new(:easy, Side.all[seed % 2], seed), rng = random.new(seed)
-  while not session.is_over() {
-    before = session.play()
-    line = random_line(edit rng)
-    _ = session.respond(line)
-    expect line == "ready" or session.play().stage.heads == before.stage.heads
-    expect session.play().phase() != :turn(:rival)
-  }
+  end = play_out(Player(each(0..20)), (edit player) => {
+    before = player.session.play()
+    line = player.type_anything()
+    expect line == "ready" or player.session.play().stage.heads == before.stage.heads
+    expect player.session.play().phase() != :turn(:rival)
+  }).session
 
-  expect session.record[session.record.size - 1].ends_with(view.score(session.play()))
-}
-
-// A line that's accepted and prints the stage. Behind the curtain, it comes after a few swaps.
-// Random moves are soon routed, so it takes a skilled player to see the last scenes.
-fn next_screen(edit session: Session, edit rng: Rng, is_skilled: Bool = false) -> List<Text> {
-  :on_stage(play) = session.state else {
-    if rng.below(2) == 0 { return session.respond("ready") }
-    faces = rng.sample(props.Face.all, 2)
-    _ = session.respond("swap {faces[0].name} {faces[1].name}")
-    return session.respond("stage")
-  }
-
-  moves: List<Move> = if is_skilled { [search.best_move(play, 2, edit rng)] } else { play.moves() }
-  some(:step(step)) = rng.choice(moves) else return session.respond("wait")
-  from = play.stage.squares[step.body] else panic("it's on stage")
-  session.respond("{grid.name(from)} {grid.name(step.to)}")
-}
-
-// The puppets that ought to be in a stage's picture, from a1 to e5.
-fn puppets_on(stage: Stage) -> List<audience.Puppet> {
-  List.filled_by(grid.square_count, square => square).filter_map(square => {
-    body = try stage.squares.find(square)
-    words = [stage.heads[body].face.name, props.gait(body).name].map(word => {
-      if body < 5 { word.upper_ascii() } else { Text(word) }
-    })
-
-    audience.Puppet { face: words[0], gait: words[1], file: square % 5, rank: square / 5 }
-  })
+  expect end.record[end.record.size - 1].ends_with(view.score(end.play()))
 }
 
 test "each screen has the play in progress, and the threats that its picture implies" {
   var your_threats = 0, rival_threats = 0, exposures = 0, last_scenes = 0
   for seed in 0..30 {
-    var session = Session.new(:easy, Side.all[seed % 2], seed), rng = random.new(seed)
-    var screen = session.screen(news: [])
-    while not session.is_over() {
+    RandomPlay { prompts, end } = random_play(seed, is_skilled: seed >= 20)
+    for Player { session, screen, .. } in prompts {
       match session.state {
         :on_stage(play) => {
           expect audience.puppets(screen) == puppets_on(play.stage)
@@ -229,12 +280,10 @@ test "each screen has the play in progress, and the threats that its picture imp
           exposures += audience.in_reach(screen, yours: false).size
         }
       }
-
-      screen = next_screen(edit session, edit rng, is_skilled: seed >= 20)
     }
 
-    expect audience.puppets(screen) == puppets_on(session.play().stage)
-    if session.play().scene == 7 { last_scenes += 1 }
+    expect audience.puppets(end.screen) == puppets_on(end.session.play().stage)
+    if end.session.play().scene == 7 { last_scenes += 1 }
   }
 
   // Plays in which nothing was ever in danger would show nothing.
@@ -244,15 +293,9 @@ test "each screen has the play in progress, and the threats that its picture imp
 test "each spotlight that a screen names is the one that's judged as that scene ends" {
   var checked = Set<Int>()
   for seed in 0..20 {
-    var session = Session.new(:easy, Side.all[seed % 2], seed), rng = random.new(seed)
-    var screen = session.screen(news: []), promises = List<(Int, Text)>()
-    while not session.is_over() {
-      promises += audience.spotlights(screen)
-      screen = next_screen(edit session, edit rng, is_skilled: true)
-    }
-
-    curtains = session.record.filter(line => line.contains("Curtain."))
-    for (scene, square) in promises {
+    RandomPlay { prompts, end } = random_play(seed, is_skilled: true)
+    curtains = end.session.record.filter(line => line.contains("Curtain."))
+    for (scene, square) in prompts.flat_map(player => audience.spotlights(player.screen)) {
       curtain = curtains.get(scene - 1) else continue  // A rout ended the play before that.
       expect curtain.ends_with("the spotlight on {square}.")
       checked.add(scene)
@@ -264,11 +307,14 @@ test "each spotlight that a screen names is the one that's judged as that scene 
 
 test "acting out the record gives the stage, at every point of a play" {
   seed = each(0..20)
-  var session = Session.new(:easy, Side.all[seed % 2], seed), rng = random.new(seed)
+  RandomPlay { prompts, end } = random_play(seed, is_skilled: seed >= 10)
+  for Player { session, .. } in prompts {
+    var asking = copy session
+    expect asking.respond("record") == session.record + [session.prompt()]
+  }
+
   opening = puppets_on(Stage.opening())
-  while not session.is_over() {
-    expect session.respond("record") == session.record + [session.prompt()]
-    _ = next_screen(edit session, edit rng, is_skilled: seed >= 10)
+  for Player { session, .. } in prompts + [end] {
     expect audience.act_out(opening, session.record) == puppets_on(session.play().stage)
   }
 }
@@ -276,9 +322,7 @@ test "acting out the record gives the stage, at every point of a play" {
 test "at any curtain, each of your puppets can put on each head from your box" {
   var tried = 0
   for seed in 0..6 {
-    var session = Session.new(:easy, Side.all[seed % 2], seed), rng = random.new(seed)
-    while not session.is_over() {
-      _ = next_screen(edit session, edit rng, is_skilled: true)
+    for Player { session, .. } in random_play(seed, is_skilled: true).prompts {
       :behind_curtain(interval) = session.state else continue
       seen = interval.preview().stage
       for boxed in seen.boxed(:you) {
@@ -299,9 +343,7 @@ test "at any curtain, each of your puppets can put on each head from your box" {
 test "at every curtain, any two of your puppets can exchange heads" {
   var scenes = Set<Int>()
   for seed in 0..6 {
-    var session = Session.new(:easy, Side.all[seed % 2], seed), rng = random.new(seed)
-    while not session.is_over() {
-      _ = next_screen(edit session, edit rng, is_skilled: true)
+    for Player { session, .. } in random_play(seed, is_skilled: true).prompts {
       :behind_curtain(interval) = session.state else continue
       yours = puppets_on(interval.preview().stage).filter(puppet => puppet.is_yours())
       for one in yours {
@@ -333,7 +375,7 @@ test "at every level and every move of a play, the rival takes a capture that wi
   var play = Play.new(stage, if moves_made % 2 == 1 { :you } else { :rival })
   wait_until(edit play, moves_made - 1)
   if play.phase() is :curtain { play.raise_curtain([], []) }
-  var session = Session { ..Session.new(level, :you, moves_made), state: :on_stage(play) }
+  var session = session_at(play, level, seed: moves_made)
   _ = session.respond("wait")
   if session.state is :behind_curtain(_) { _ = session.respond("ready") }
   expect session.play().phase() == :over(:rout(:rival))
@@ -374,21 +416,15 @@ test "the status line counts the scenes and moves, and says who leads the next s
 }
 
 test "the side that's said to lead a scene makes its first move" {
-  seed = each(0..6)
-  var session = Session.new(:easy, Side.all[seed % 2], seed), rng = random.new(seed)
-  var promises = List<(Text, Text)>()
-  while not session.is_over() {
-    status =
-      next_screen(edit session, edit rng).first_where(line => line.contains("sealed")) else continue
+  RandomPlay { prompts, end } = random_play(each(0..6))
+  statuses = prompts.flat_map(player => player.screen.filter(line => line.contains("sealed")))
+  expect statuses.size >= 2
+  for status in statuses {
     [.., leader, _, _, scene] =
       status.cut_text(". Applause").0.words().list() else panic("it has words")
-    promises.push(("Scene {scene}", if leader == "You" { "You:" } else { "Rival:" }))
-  }
-
-  expect promises.size >= 2
-  for (heading, mover) in promises {
-    at = session.record.find(heading) else panic("the curtain rose")
-    expect session.record[at + 3].words().get(1) == mover
+    at = end.session.record.find("Scene {scene}") else panic("the curtain rose")
+    expect end.session.record[at + 3].words().get(1)
+      == if leader == "You" { "You:" } else { "Rival:" }
   }
 }
 
@@ -412,11 +448,11 @@ fn worth(outlook: Str) -> Int {
 
 // The worst that the scene can end for you, if you take any move of the hint's top line and the
 // rival takes any move at all.
-fn worst_ending(session: Session, play: Play) -> Int {
+fn worst_ending(play: Play) -> Int {
   endings = match play.phase() {
-    :turn(:rival) => play.moves().map(move => worst_ending(session, play_after(play, move)))
-    :turn(:you) => hinted(Session { ..session, state: :on_stage(play) })[0].1
-      .map(name => { worst_ending(session, play_after_typing(play, name)) })
+    :turn(:rival) => play.moves().map(move => worst_ending(play_after(play, move)))
+    :turn(:you) =>
+      hinted(session_at(play))[0].1.map(name => worst_ending(play_after_typing(play, name)))
     :curtain => return play.applause(:you) - play.applause(:rival)
     :over(:draw) => return worth("draw")
     :over(:rout(winner) | :more_applause(winner)) =>
@@ -435,35 +471,31 @@ fn play_after_typing(play: Play, line: Str) -> Play {
 test "following the hint ends the scene as well as it promised, whatever the rival does" {
   var scenes = Set<Int>()
   for seed in 0..3 {
-    var session = Session.new(:easy, Side.all[seed % 2], seed), rng = random.new(seed)
-    while not session.is_over() {
+    _ = play_out(Player(seed, is_skilled: true), (edit player) => {
       // Every line of play is tried, so this starts at most four moves from the curtain.
-      if session.state is :on_stage(play) and play.moves_left_in_scene() <= 4 {
-        for (outlook, moves) in hinted(session) {
-          move = rng.choice(moves) else panic("a line has a move")
-          expect worst_ending(session, play_after_typing(play, move)) == worth(outlook)
+      play = player.session.play()
+      if play.phase() is :turn(_) and play.moves_left_in_scene() <= 4 {
+        for (outlook, moves) in hinted(player.session) {
+          move = player.rng.choice(moves) else panic("a line has a move")
+          expect worst_ending(play_after_typing(play, move)) == worth(outlook)
           scenes.add(play.scene)
         }
       }
 
-      _ = next_screen(edit session, edit rng, is_skilled: true)
-    }
+      player.take_turn()
+    })
   }
 
   expect scenes.size == 7
 }
 
 test "each hint has every legal move once and in order, and the notes agree with the hints" {
-  seed = each(0..8)
-  var session = Session.new(:easy, Side.all[seed % 2], seed), rng = random.new(seed)
   var notes: List<Text> = ["Notes on your moves:"]
-  while not session.is_over() {
-    :on_stage(play) = session.state else {
-      _ = next_screen(edit session, edit rng)
-      continue
-    }
+  end = play_out(Player(each(0..8)), (edit player) => {
+    play = player.session.play()
+    if play.phase() is :curtain { return player.take_turn() }
 
-    hint = hinted(session)
+    hint = hinted(player.session)
     listed = hint.flat_map(((_, moves)) => moves)
     expect listed.size == play.moves().size
     expect play.moves().all(move => {
@@ -475,29 +507,33 @@ test "each hint has every legal move once and in order, and the notes agree with
       expect moves.map(name => (name == "wait", Text(name[..2]), Text(name[3..]))).is_sorted()
     }
 
-    line = if rng.below(3) == 0 { rng.below(hint.size) } else { 0 }
-    move = rng.choice(hint[line].1) else panic("a line has a move")
-    known = session.record.size
-    _ = session.respond(move)
+    line = if player.rng.below(3) == 0 { player.rng.below(hint.size) } else { 0 }
+    move = player.rng.choice(hint[line].1) else panic("a line has a move")
+    known = player.session.record.size
+    _ = player.session.respond(move)
     if line > 0 {
-      number = session.record[known][..4]
+      number = player.session.record[known][..4]
       notes.push("{number} {move} ({hint[line].0}). Best ({hint[0].0}): {hint[0].1.join(", ")}")
     }
-  }
+  })
 
-  expect prompter.notes(session.turns()) == if notes.size > 1 { notes } else { ["No notes."] }
+  expect prompter.notes(end.session.turns()) == if notes.size > 1 { notes } else { ["No notes."] }
 }
 
 test "asking for hints and notes at every prompt changes nothing" {
   seed = each(0..4)
-  var quiet = Session.new(:easy, Side.all[seed % 2], seed), rng = random.new(seed)
-  var curious = copy quiet, same_rng = copy rng
-  while not quiet.is_over() {
-    for line in ["hint", "notes"] { expect curious.respond(line).last() == quiet.prompt() }
-    expect next_screen(edit curious, edit same_rng) == next_screen(edit quiet, edit rng)
-  }
+  var curious = Player(seed)
+  end = play_out(Player(seed), (edit quiet) => {
+    for line in ["hint", "notes"] {
+      expect curious.session.respond(line).last() == quiet.screen.last()
+    }
 
-  expect curious.record == quiet.record
+    curious.take_turn()
+    quiet.take_turn()
+    expect curious.screen == quiet.screen
+  })
+
+  expect curious.session.record == end.session.record
 }
 
 // The news of taking back the first move in these lines of the record.
@@ -510,56 +546,62 @@ fn took_back(lines: [Text]) -> Text {
 test "a play with undos goes on as if the moves that were taken back were never made" {
   var scenes = Set<Int>(), refusals = Set<Text>(), deepest = 0
   for seed in 0..40 {
-    var fickle = Session.new(Level.all[seed / 36], Side.all[seed % 2], seed), rng = random.new(seed)
-    var steady = copy fickle, since_curtain = List<Session>(), depth = 0
-    while not steady.is_over() {
-      if rng.below(3) > 0 {
-        before = copy steady
-        var same_rng = copy rng
-        expect next_screen(edit fickle, edit same_rng, is_skilled: seed % 4 > 0)
-          == next_screen(edit steady, edit rng, is_skilled: seed % 4 > 0)
+    start = Player(seed, is_skilled: seed % 4 > 0, level: if seed < 36 { :easy } else { :normal })
+    var fickle = copy start, since_curtain = List<Session>(), depth = 0
+    _ = play_out(start, (edit steady) => {
+      if steady.rng.below(3) > 0 {
+        before = copy steady.session
+        fickle.rng = steady.rng
+        fickle.take_turn()
+        steady.take_turn()
+        expect fickle.screen == steady.screen
         if before.state is :on_stage(_) {
           since_curtain.push(before)
-        } else if steady.state is :on_stage(_) {
+        } else if steady.session.state is :on_stage(_) {
           since_curtain.clear()
         }
 
         depth = 0
       } else if since_curtain.pop() is some(before) {
-        news = took_back(steady.record[before.record.size..])
-        steady = before
-        expect fickle.respond("undo") == steady.screen(news: [news])
-        scenes.add(steady.play().scene)
+        news = took_back(steady.session.record[before.record.size..])
+        expect fickle.session.respond("undo") == before.screen(news: [news])
+        scenes.add(before.play().scene)
+        steady.session = before
         depth += 1
         deepest = max(deepest, depth)
       } else {
-        has_moved = steady.record.any(line => line.contains(". You:"))
+        has_moved = steady.session.record.any(line => line.contains(". You:"))
         reason = if has_moved { swaps_were_seen } else { "There's no move to take back." }
-        expect fickle.respond("undo") == [Text(reason), steady.prompt()]
+        expect fickle.session.respond("undo") == [Text(reason), steady.session.prompt()]
         refusals.add(reason)
       }
 
-      expect fickle.state == steady.state and fickle.record == steady.record
-      expect fickle.turns() == steady.turns()
-    }
+      expect fickle.session.state == steady.session.state
+      expect fickle.session.record == steady.session.record
+      expect fickle.session.turns() == steady.session.turns()
+    })
   }
 
   expect scenes.size == 7 and refusals.size == 2 and deepest == 3
 }
 
 test "however you undo, you're never behind a curtain that you've seen rise" {
-  seed = each(0..8)
-  var session = Session.new(:easy, Side.all[seed % 2], seed), rng = random.new(seed)
   var risen = Set<Int>()
-  while not session.is_over() {
-    curtain = if session.state is :behind_curtain(_) { session.play().scene } else { 0 }
-    expect not risen.has(curtain)
-    if rng.below(3) == 0 {
-      _ = session.respond("undo")
-    } else if next_screen(edit session, edit rng).any(line => line.contains("Rival's heads:")) {
-      risen.add(curtain)
+  _ = play_out(Player(each(0..8)), (edit player) => {
+    curtain = if player.session.state is :behind_curtain(interval) {
+      interval.play.scene
+    } else {
+      0
     }
-  }
+
+    expect not risen.has(curtain)
+    if player.rng.below(3) == 0 {
+      _ = player.session.respond("undo")
+    } else {
+      player.take_turn()
+      if player.screen.any(line => line.contains("Rival's heads:")) { risen.add(curtain) }
+    }
+  })
 
   expect not risen.is_empty()
 }
@@ -598,37 +640,32 @@ test "a play can be repeated, whichever swaps put the same faces on your puppets
     stage = if seed < 10 { Stage.opening() } else { random_stage(seed) }
     if seed >= 10 and (stage.captures(:you) != 2 or stage.captures(:rival) > 2) { continue }
     level = if seed % 3 == 0 { Level.normal } else { Level.easy }
-    var first = Session {
-      ..Session.new(level, :you, seed),
-      state: :on_stage(Play.new(stage, :you)),
-    }
-
-    var again = copy first, rng = random.new(seed)
-    while not first.is_over() {
-      if first.state is :on_stage(_) {
-        var same_rng = copy rng
-        _ = next_screen(edit first, edit rng, is_skilled: seed < 10)
-        _ = next_screen(edit again, edit same_rng, is_skilled: seed < 10)
+    var again = session_at(Play.new(stage, :you), level, seed)
+    end = play_out(Player.joining(again, seed, is_skilled: seed < 10), (edit first) => {
+      if first.session.play().phase() is :turn(_) {
+        move = first.choose_move()
+        _ = first.session.respond(move)
+        _ = again.respond(move)
       } else {
-        (one, other) = (first.play().stage.heads, again.play().stage.heads)
+        (one, other) = (first.session.play().stage.heads, again.play().stage.heads)
         if one[..].map(head => head.face) != other[..].map(head => head.face) {
           reordered_boxes += 1
         } else if one != other {
           exchanged_twins += 1
         }
 
-        try_heads_on(edit first, edit rng)
-        try_heads_on(edit again, edit rng)
-        dress_as(edit again, your_cast(first))
-        _ = first.respond("ready")
+        try_heads_on(edit first.session, edit first.rng)
+        try_heads_on(edit again, edit first.rng)
+        dress_as(edit again, your_cast(first.session))
+        _ = first.session.respond("ready")
         _ = again.respond("ready")
       }
 
-      expect again.record == first.record
-    }
+      expect again.record == first.session.record
+    })
 
     if seed % 10 == 0 {
-      expect prompter.notes(again.turns()) == prompter.notes(first.turns())
+      expect prompter.notes(again.turns()) == prompter.notes(end.session.turns())
     }
   }
 
@@ -644,17 +681,19 @@ fn left_in_view(screen: [Text], rows: Int) -> List<Text> {
 test "at every prompt, 24 rows show the column letters, and 34 show the whole stage" {
   var tallest = 0
   for seed in 0..30 {
-    var session = Session.new(:easy, Side.all[seed % 2], seed), rng = random.new(seed)
-    var screen = session.screen(news: session.record[1..])
-    while not session.is_over() {
+    _ = play_out(Player(seed, is_skilled: seed >= 20), (edit player) => {
+      screen = player.screen
       expect left_in_view(screen, 24).has("      a        b        c        d        e")
       expect audience.puppets(left_in_view(screen, 34)) == audience.puppets(screen)
       tallest = max(tallest, left_in_view(screen, 34).size)
 
       // Changing many heads makes for the longest news.
-      if session.state is :behind_curtain(_) { try_heads_on(edit session, edit rng) }
-      screen = next_screen(edit session, edit rng, is_skilled: seed >= 20)
-    }
+      if player.session.state is :behind_curtain(_) {
+        try_heads_on(edit player.session, edit player.rng)
+      }
+
+      player.take_turn()
+    })
   }
 
   expect tallest >= 31
