@@ -2,7 +2,46 @@
 import server/scenarios { run_command }
 import ./props { Side }
 
-fn with_game(scene: fn()) { scenarios.run(main, autostart: false, scene) }
+pub fn with_game(scene: fn()) { scenarios.run(main, autostart: false, scene) }
+
+// All that's printed before the final record, and all that's printed from its heading on.
+pub data Printout { conversation: Text, ending: Text }
+
+pub fn printout(options: Str, input: Str) -> Printout {
+  result = run_command(options, input: input)
+  expect result.exit_code == 0 and result.stderr == ""
+  heading = "Record of the play"
+  (conversation, some(rest)) = result.stdout.cut_text("\n{heading}") else panic("there's no record")
+  Printout { conversation, ending: "{heading}{rest}" }
+}
+
+// The lines that are printed in answer to `input` when it's typed after `earlier`.
+pub fn answers(options: Str, earlier: Str, input: Str) -> List<Text> {
+  lines_added(
+    printout(options, earlier).conversation,
+    printout(options, "{earlier}{input}").conversation,
+  )
+}
+
+// The final record, and the notes after it.
+pub fn record_and_notes(options: Str, input: Str) -> Text {
+  printout("{options} --notes", input).ending
+}
+
+// What `--notes` adds at the end of the output, which is otherwise the same.
+pub fn final_notes(options: Str, input: Str) -> List<Text> {
+  (plain, noted) = (printout(options, input), printout("{options} --notes", input))
+  expect noted.conversation == plain.conversation
+  lines_added(plain.ending, noted.ending)
+}
+
+fn lines_added(shorter: Str, longer: Str) -> List<Text> {
+  expect longer.starts_with(shorter)
+  longer.trim_prefix(shorter).lines().map(line => Text(line))
+}
+
+pub const move_prompt = "Your move? (FROM TO, wait, moves, help)"
+pub const swaps_prompt = "Your swaps? (swap SQUARE SQUARE, swap SQUARE HEAD, reset, ready)"
 
 // Each line that doesn't suit the moment is refused, so this gets to the end of any play.
 fn idle_player() -> Text { "wait\nready\n".repeat(40) }
@@ -80,33 +119,15 @@ test "each play gets a new seed, and the seed that's printed repeats the play" w
   })
 }
 
-// What's printed before the final record, which names the seed.
-fn conversation(seed: Int, input: Str) -> Text {
-  result = run_command("--seed {seed}", input: input)
-  result.stdout.cut_text("Record of the play").0 + result.stderr
-}
-
 test "seeds that differ only in the rival's swaps print the same until ready" with scenarios {
   with_game(() => {
     // With every seed, the rival answers `wait` by sliding into the spotlight.
     input = "wait\nswap a1 c3\nswap king fool\nmoves\nrecord\nstage\nhint\nnotes\nreset\ndance\n"
-    seed = each(1..=3)
-    expect conversation(seed, input) == conversation(0, input)
-    expect conversation(seed, input + "ready\n") != conversation(0, input + "ready\n")
+    (one, another) = ("--seed {each(1..=3)}", "--seed 0")
+    expect printout(one, input).conversation == printout(another, input).conversation
+    expect answers(one, input, "ready\n") != answers(another, input, "ready\n")
   })
 }
-
-// The lines that are printed in answer to `input` when it's typed after `earlier`, up to the final
-// record.
-fn answers(options: Str, earlier: Str, input: Str) -> List<Text> {
-  known = run_command(options, input: earlier).stdout.cut_text("\nRecord of the play").0
-  result = run_command(options, input: "{earlier}{input}")
-  expect result.exit_code == 0 and result.stdout.starts_with(known)
-  printed = result.stdout.cut_text("\nRecord of the play").0
-  printed.trim_prefix(known).lines().map(line => Text(line))
-}
-
-const swaps_prompt = "Your swaps? (swap SQUARE SQUARE, swap SQUARE HEAD, reset, ready)"
 
 // With seed 26, you then wear a fool on a1 and a granny on d1, and have another of each in your
 // box.
@@ -219,8 +240,6 @@ test "a wrong option exits with 2" with scenarios {
     expect run_command("--help").stdout.contains("--level")
   })
 }
-
-const move_prompt = "Your move? (FROM TO, wait, moves, help)"
 
 test "a hint lists every move under its outlook, and a long line breaks" with scenarios {
   with_game(() => {
@@ -389,14 +408,6 @@ test "a wait gets a note, and a move that was refused doesn't" with scenarios {
   })
 }
 
-// What `--notes` adds at the end of the output, which is otherwise the same.
-fn final_notes(options: Str, input: Str) -> List<Text> {
-  plain = run_command(options, input: input).stdout
-  result = run_command("{options} --notes", input: input)
-  expect result.exit_code == 0 and result.stdout.starts_with(plain)
-  result.stdout.trim_prefix(plain).lines().map(line => Text(line))
-}
-
 test "--notes adds the notes when the play finishes" with scenarios {
   with_game(() => {
     expect final_notes("--level easy --seed 69 --second", "{to_last_scene}c2 d3\nd3 d4\ne1 d3\n")
@@ -442,13 +453,6 @@ fn stage_with_news(options: Str, earlier: Str, news: Str) -> List<Text> {
   lines[..=boxes] + [Text(""), Text(news)] + lines[boxes + 1..]
 }
 
-// The notes, and all that comes before them from the heading of the final record on.
-fn ending(options: Str, input: Str) -> Text {
-  result = run_command("{options} --notes", input: input)
-  expect result.exit_code == 0
-  result.stdout.cut_text("\nRecord of the play").1 else panic("there's no record")
-}
-
 const no_move = "There's no move to take back."
 
 test "undo mends a slip of the finger" with scenarios {
@@ -456,8 +460,8 @@ test "undo mends a slip of the finger" with scenarios {
     expect answers("--seed 2", "", "undo\n") == [no_move, move_prompt]
     expect answers("--seed 2", "undo\nb1 c2\n", "undo\n")
       == stage_with_news("--seed 2", "", "Took back move 1: b1-c2.")
-    expect ending("--seed 2", "undo\nb1 c2\nundo\nb1 b2\nquit\n").lines() == [
-      " (level normal, seed 2)",
+    expect record_and_notes("--seed 2", "undo\nb1 c2\nundo\nb1 b2\nquit\n").lines() == [
+      "Record of the play (level normal, seed 2)",
       "Scene 1",
       "  1. You:   FOOL walks b1-b2",
       "  2. Rival: king slides c5-c3",
@@ -478,7 +482,8 @@ test "undo doesn't go back past a curtain that has risen, so you can't peek" wit
       "You've seen the rival's swaps since your last move, so it can't be taken back.",
       move_prompt,
     ]
-    expect ending(options, "{earlier}undo\nwait\n") == ending(options, "b1 b2\nready\nwait\n")
+    expect record_and_notes(options, "{earlier}undo\nwait\n")
+      == record_and_notes(options, "b1 b2\nready\nwait\n")
   })
 }
 
@@ -539,8 +544,8 @@ test "undo can be repeated, and brings back a puppet that you lost" with scenari
       == stage_with_news(options, "{kept}wait\nwait\n", "Took back move 7: b1-b2.")
         + stage_with_news(options, "{kept}wait\n", "Took back move 5: wait.")
         + stage_with_news(options, kept, "Took back move 3: wait.")
-    expect ending(options, "{earlier}undo\nundo\nundo\nc3xc5\nquit\n")
-      == ending(options, "{kept}c3xc5\n")
+    expect record_and_notes(options, "{earlier}undo\nundo\nundo\nc3xc5\nquit\n")
+      == record_and_notes(options, "{kept}c3xc5\n")
   })
 }
 
@@ -563,7 +568,8 @@ test "a whole play ends as if its undone moves weren't made, and the end is fina
       + "c3 b3\nc2 c3\nswap e1 c3\nready\nc3 b4\nb4 a5\n"
     finish = "a1 b3\nswap a5 b3\nswap b3 fool\nready\n"
     input = "undo\n{start}a1-c2\nrecord\nundo\n{middle}a5-b5\nswap king wolf\nundo\n{finish}"
-    expect ending("--seed 24", input) == ending("--seed 24", "{start}{middle}{finish}")
+    expect record_and_notes("--seed 24", input)
+      == record_and_notes("--seed 24", "{start}{middle}{finish}")
 
     result = run_command("--level normal --seed 24 --notes", input: "{input}undo\n")
     expect result == run_command("--level normal --seed 24 --notes", input: input)
@@ -595,7 +601,7 @@ test "trying a head on only reorders your box, and the rival answers the same" w
     input = "{to_devil_and_king}{trial}ready\nb1 c2\nc2 c3\nswap c3 a1\nready\ne5 d3\n"
     expect answers("--seed 156", input, "stage\n")
       .has("Your box: heads {heads}; bodies slider, hopper")
-    expect run_command("--seed 156", input: input).stdout.lines().last_items(5) == [
+    expect printout("--seed 156", input).ending.lines().last_items(5) == [
       "Scene 4",
       "     Your heads:    a1 WOLF to KING, c3 KING to WOLF",
       "     Rival's heads: a5 granny to fool, b5 fool to granny, d5 wolf to fool",
@@ -610,7 +616,7 @@ test "the rival swaps as if your box were in order, after your swaps upset it" w
     input = "c1 c3\nswap b1 c3\nswap d1 c3\nswap e1 c3\nready\nc3 c5\na1 b3\ne1 d3\n"
       + "swap d1 d3\nswap b3 d3\nswap d3 devil\nswap d1 king\nswap d1 wolf\nswap d1 granny\nready\n"
       + "d3 c1\nc1 b3\nswap b1 d1\nswap b1 king\nswap b1 wolf\nswap b1 granny\nready\nb3 c5\n"
-    expect ending("--level normal --seed 134", input).lines().last_items(5) == [
+    expect record_and_notes("--level normal --seed 134", input).lines().last_items(5) == [
       "     Rival's heads: a5 wolf to devil, c5 devil to wolf, c3 granny to fool",
       " 13. You:   DEVIL hops b3xc5 and captures the wolf",
       "You win: the rival has lost three puppets. Applause: you 7, rival 5.",
@@ -624,7 +630,7 @@ test "the easy rival also swaps as if your box were in order" with scenarios {
   with_game(() => {
     input = "{to_full_box}swap b1 granny\nswap d1 fool\nswap e5 granny\nready\nd1 c2\nc2 c3\n"
       + "swap a1 devil\nswap b1 fool\nswap e5 wolf\nswap c3 granny\nready\ne5 d3\na1 b3\nb3 a5\n"
-    expect ending("--level easy --seed 26", input).lines().last_items(10) == [
+    expect record_and_notes("--level easy --seed 26", input).lines().last_items(10) == [
       "     Rival's heads: no change",
       " 13. You:   WOLF hops e5-d3",
       " 14. Rival: king walks d5-c4",
@@ -643,7 +649,7 @@ test "the rival swaps as if your box were in order, after captures upset it" wit
   with_game(() => {
     input = "c1 c3\nswap b1 e1\nready\nc3 c5\ne1 d3\nd3 e5\n"
       + "swap b1 king\nswap d1 wolf\nswap e5 granny\nready\ne5 c4\nc4 a5\n"
-    expect ending("--level normal --seed 124", input).lines().last_items(8) == [
+    expect record_and_notes("--level normal --seed 124", input).lines().last_items(8) == [
       "     Rival's heads: a5 granny to fool, d5 devil to granny, d4 fool to devil",
       "  8. Rival: devil walks d4-c3",
       "  9. You:   GRANNY hops e5-c4",
@@ -661,7 +667,7 @@ test "with one head in your box, there's no order to change the rival's swaps" w
   with_game(() => {
     input = "c1 c3\nswap a1 d1\nswap b1 e1\nready\nc3 b3\nb3 b5\ne1 c2\n"
       + "swap a1 b1\nswap c2 granny\nready\nb5 c5\nc2 a3\n"
-    expect ending("--level hard --seed 6", input).lines().last_items(12) == [
+    expect record_and_notes("--level hard --seed 6", input).lines().last_items(12) == [
       "     Rival's heads: a5 king to fool, d1 devil to king, e5 fool to devil",
       "  8. Rival: king slides d1xb1 and captures the GRANNY",
       "  9. You:   KING slides b5-c5",
@@ -685,7 +691,7 @@ test "a terminal of 24 rows shows the column letters, just under the stage" with
     input = each("", "stage\n", "b1 b2\n", "b1 b2\nready\n", "b1 b2\nready\nnotes\nundo\nstage\n")
 
     // You type on the last row.
-    shown = conversation(2, input).trim_end().lines().last_items(23).map(line => Text(line))
+    shown = printout("--seed 2", input).conversation.lines().last_items(23).map(line => Text(line))
     expect shown.has(column_letters)
     expect shown.join("\n").contains("--+\n{column_letters}\nRival's box: ")
   })
@@ -843,8 +849,7 @@ test "equal applause after the last scene is a draw" with scenarios {
       + "d2 d3\nswap e1 c1\nswap a2 d3\nswap c1 d3\nready\nc1 c3\nd3 e3\na1 c2\n"
       + "swap e3 granny\nswap c3 devil\nswap c2 wolf\nready\ne1 d3\nc2 b4\nswap e3 c3\n"
       + "swap c3 wolf\nswap d3 b4\nswap b4 granny\nready\ne3 d4\nb4 c2\nwait\n"
-    result = run_command("--level easy --seed 21 --second", input: input)
-    expect result.exit_code == 0 and result.stdout.lines().ends_with([
+    expect printout("--level easy --seed 21 --second", input).ending.lines().ends_with([
       " 32. You:   wait",
       "     Curtain. You hold the spotlight on d3.",
       "It's a draw. Applause: you 6, rival 6.",
@@ -859,8 +864,7 @@ test "you win on applause" with scenarios {
       + "swap d1 a2\nswap a2 c2\nready\nc2 a1\nb2 b3\na2 e2\nswap d1 b3\nswap a1 e2\n"
       + "swap b3 e2\nready\nb3 b2\ne2 d2\nswap a1 d2\nswap b2 d2\nready\nd2 d3\nd3 c3\n"
       + "b2 a2\nswap d1 a1\nswap a1 fool\nswap c3 granny\nready\nc3 d3\nd3 d1\n"
-    result = run_command("--level normal --seed 58 --notes", input: input)
-    expect result.exit_code == 0 and result.stdout.lines().ends_with([
+    expect printout("--level normal --seed 58 --notes", input).ending.lines().ends_with([
       " 32. Rival: granny hops c4-e3",
       "     Curtain. Nobody holds the spotlight on d3.",
       "You win on applause. Applause: you 6, rival 5.",
@@ -880,8 +884,7 @@ test "the rival wins on applause" with scenarios {
       + "swap c2 a2\nswap a2 granny\nready\nc2 b4\na4 a5\na2 b3\nswap d1 fool\nswap b4 b3\n"
       + "swap b3 king\nready\nb3 a4\nb4 a2\nswap a4 a2\nready\nd1 e1\na4 b4\na2 c1\n"
       + "swap e1 wolf\nready\nc1 e2\ne1 d1\n"
-    result = run_command("--level normal --seed 36", input: input)
-    expect result.exit_code == 0 and result.stdout.lines().ends_with([
+    expect printout("--level normal --seed 36", input).ending.lines().ends_with([
       " 32. Rival: wolf slides d5-c5",
       "     Curtain. Nobody holds the spotlight on d3.",
       "The rival wins on applause. Applause: you 6, rival 7.",
