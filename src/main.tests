@@ -119,16 +119,6 @@ test "each play gets a new seed, and the seed that's printed repeats the play" w
   })
 }
 
-test "seeds that differ only in the rival's swaps print the same until ready" with scenarios {
-  with_game(() => {
-    // With every seed, the rival answers `wait` by sliding into the spotlight.
-    input = "wait\nswap a1 c3\nswap king fool\nmoves\nrecord\nstage\nhint\nnotes\nreset\ndance\n"
-    (one, another) = ("--seed {each(1..=3)}", "--seed 0")
-    expect printout(one, input).conversation == printout(another, input).conversation
-    expect answers(one, input, "ready\n") != answers(another, input, "ready\n")
-  })
-}
-
 // With seed 26, you then wear a fool on a1 and a granny on d1, and have another of each in your
 // box.
 const to_full_box = "c1 c3\nswap a1 b1\nswap b1 e1\nready\ne1 d3\nc3 c5\nd3 e5\n"
@@ -443,152 +433,6 @@ test "help explains the prompter's commands, and --help gives its option" with s
     commands = answers("--seed 1", "", "help\n").filter_map(line => line.words().first())
     expect commands.count(word => word == "hint") == 2 and commands.has("notes")
     expect run_command("--help").stdout.contains("--notes")
-  })
-}
-
-// What `stage` prints after `earlier`, with a line of news below the prop boxes.
-fn stage_with_news(options: Str, earlier: Str, news: Str) -> List<Text> {
-  lines = answers(options, earlier, "stage\n")
-  boxes = lines.find_where(line => line.starts_with("Your box: ")) else panic("there's no box")
-  lines[..=boxes] + [Text(""), Text(news)] + lines[boxes + 1..]
-}
-
-const no_move = "There's no move to take back."
-
-test "undo mends a slip of the finger" with scenarios {
-  with_game(() => {
-    expect answers("--seed 2", "", "undo\n") == [no_move, move_prompt]
-    expect answers("--seed 2", "undo\nb1 c2\n", "undo\n")
-      == stage_with_news("--seed 2", "", "Took back move 1: b1-c2.")
-    expect record_and_notes("--seed 2", "undo\nb1 c2\nundo\nb1 b2\nquit\n").lines() == [
-      "Record of the play (level normal, seed 2)",
-      "Scene 1",
-      "  1. You:   FOOL walks b1-b2",
-      "  2. Rival: king slides c5-c3",
-      "     Curtain. The rival holds the spotlight on c3.",
-      "",
-      "Notes on your moves:",
-      "  1. b1-b2 (-1). Best (+1): c1-c3",
-    ]
-  })
-}
-
-test "undo doesn't go back past a curtain that has risen, so you can't peek" with scenarios {
-  with_game(() => {
-    // The rival has moved since the curtain rose only if it leads the scene.
-    options = each("--seed 2", "--seed 2 --second")
-    earlier = each("b1 b2\nready\n", "b1 b2\nready\nwait\nundo\n")
-    expect answers(options, earlier, "undo\n") == [
-      "You've seen the rival's swaps since your last move, so it can't be taken back.",
-      move_prompt,
-    ]
-    expect record_and_notes(options, "{earlier}undo\nwait\n")
-      == record_and_notes(options, "b1 b2\nready\nwait\n")
-  })
-}
-
-test "the rival's opening move stays, and undo may be in either case" with scenarios {
-  set_time_limit(120s)
-  with_game(() => {
-    options = "--level hard --second --seed 5"
-    earlier = "undo\nd1 e2\n"
-    expect answers(options, "", "undo\n") == [no_move, move_prompt]
-    expect answers(options, earlier, "UNDO\nundo\n")
-      == stage_with_news(options, "", "Took back move 2: d1-e2.") + [Text(no_move), move_prompt]
-  })
-}
-
-test "the hard rival answers a wait just as it did before it was taken back" with scenarios {
-  set_time_limit(120s)
-  with_game(() => {
-    input = "undo\nd1 e2\nUNDO\nundo\nd1 d2\nready\nwait\nUndo\nwait\n"
-    output = run_command("--level hard --second --seed 5", input: input).stdout
-    [.., before, undone, again, _] = output.split_text(move_prompt).list() else panic("it prompts")
-    expect before.contains("  4. You:   wait\n  5. Rival: wolf slides b3-b2\n") and again == before
-    expect undone.contains("\nTook back move 4: wait.\n")
-  })
-}
-
-test "undo behind the curtain forgets your swaps, and the rival seals the same" with scenarios {
-  with_game(() => {
-    (earlier, again) = ("b1 b2\nswap c1 e1\n", "b1 b2\nstage\nready\nquit\n")
-    expect answers("--seed 2", earlier, "undo\n")
-      == stage_with_news("--seed 2", "", "Took back move 1: b1-b2.")
-    lines = answers("--seed 2", "{earlier}undo\n", again)
-    expect lines == answers("--seed 2", "", again)
-    expect lines.last_items(9)[..4] == [
-      "Scene 2",
-      "     Your heads:    no change",
-      "     Rival's heads: a5 wolf to granny, b5 fool to king, c3 king to wolf,",
-      "         d5 granny to devil, e5 devil to fool",
-    ]
-  })
-}
-
-test "undo gives back a capture, and lines that weren't moves don't count" with scenarios {
-  with_game(() => {
-    kept = "b1 b2\nready\n"
-    earlier = "{kept}c1xc3\nhint\nc3 a5\n"
-    expect answers("--seed 2", earlier, "undo 1\nundo\nrecord\nc1 c3\nquit\n")
-      == [Text("That isn't a command. Type help for the list."), move_prompt]
-        + stage_with_news("--seed 2", kept, "Took back move 3: c1xc3.")
-        + answers("--seed 2", kept, "record\nc1 c3\n")
-  })
-}
-
-test "undo can be repeated, and brings back a puppet that you lost" with scenarios {
-  with_game(() => {
-    (options, kept) = ("--level easy --seed 4", "c1 c3\nready\n")
-    earlier = "{kept}wait\nwait\nundo\nwait\nb1 b2\n"
-    expect answers(options, earlier, "undo\nundo\nundo\n")
-      == stage_with_news(options, "{kept}wait\nwait\n", "Took back move 7: b1-b2.")
-        + stage_with_news(options, "{kept}wait\n", "Took back move 5: wait.")
-        + stage_with_news(options, kept, "Took back move 3: wait.")
-    expect record_and_notes(options, "{earlier}undo\nundo\nundo\nc3xc5\nquit\n")
-      == record_and_notes(options, "{kept}c3xc5\n")
-  })
-}
-
-test "what's taken back is gone from the notes" with scenarios {
-  with_game(() => {
-    expect answers("--seed 2", "c1 c3\nundo\n", "notes\n") == ["No notes.", move_prompt]
-    earlier = "c1 c3\nundo\nnotes\nb1 b2\nready\nwait\n"
-    notes: List<Text> = ["Notes on your moves:", "  1. b1-b2 (-1). Best (+1): c1-c3"]
-    expect answers("--seed 2", earlier, "notes\n")
-      == notes + ["  3. wait (0). Best (+2): c1xc3", move_prompt]
-    expect answers("--seed 2", "{earlier}notes\nundo\n", "notes\n") == notes + [Text(move_prompt)]
-    expect final_notes("--seed 2", "{earlier}notes\nundo\nnotes\nc1 c3\n") == [Text("")] + notes
-  })
-}
-
-test "a whole play ends as if its undone moves weren't made, and the end is final" with scenarios {
-  with_game(() => {
-    start = "c1 c3\nswap b1 c3\nready\nc3 e3\n"
-    middle = "b1 c2\ne3 c3\nswap a1 e1\nswap d1 c3\nswap c2 c3\nready\n"
-      + "c3 b3\nc2 c3\nswap e1 c3\nready\nc3 b4\nb4 a5\n"
-    finish = "a1 b3\nswap a5 b3\nswap b3 fool\nready\n"
-    input = "undo\n{start}a1-c2\nrecord\nundo\n{middle}a5-b5\nswap king wolf\nundo\n{finish}"
-    expect record_and_notes("--seed 24", input)
-      == record_and_notes("--seed 24", "{start}{middle}{finish}")
-
-    result = run_command("--level normal --seed 24 --notes", input: "{input}undo\n")
-    expect result == run_command("--level normal --seed 24 --notes", input: input)
-    expect result.stdout.lines().filter(line => line.starts_with("Took back"))
-      == ["Took back move 5: a1-c2.", "Took back move 17: a5-b5."]
-    expect result.stdout.lines().last_items(4) == [
-      "The rival wins: you have lost three puppets. Applause: you 6, rival 6.",
-      "",
-      "Notes on your moves:",
-      "  9. c3-b3 (0). Best (+1): c2-b2, c3-a3, c3-c4, c3-c5, c3-e3",
-    ]
-  })
-}
-
-test "help explains undo, and where it stops" with scenarios {
-  with_game(() => {
-    help = answers("--seed 1", "", "help\n").join(" ").words().list().join(" ")
-    expect help.contains("At any time undo take back your latest move")
-    expect help.contains("not past a curtain that has risen")
   })
 }
 

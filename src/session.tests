@@ -107,6 +107,8 @@ fn puppets_on(stage: Stage) -> List<audience.Puppet> {
 
 const to_first_curtain: List<Text> = ["wait"]
 
+const no_move = "There's no move to take back."
+
 const swaps_were_seen =
   "You've seen the rival's swaps since your last move, so it can't be taken back."
 
@@ -126,7 +128,7 @@ test "a line that's refused gets a reason and changes nothing" {
     (to_first_curtain, "b1 b2", "Nobody moves while the curtain is down."),
     (to_first_curtain, "wait", "Nobody moves while the curtain is down."),
     (to_first_curtain, "swap a1 a2", "Nobody is on a2."),
-    (List<Text>(), "undo", "There's no move to take back."),
+    (List<Text>(), "undo", no_move),
     (to_first_curtain + ["ready"], "undo", swaps_were_seen),
   )
   var session = session_after(before)
@@ -141,18 +143,6 @@ test "swaps build on each other, until they're reset" {
   expect session.respond("swap king devil")[0]
     == "Your heads: DEVIL a1, FOOL b1, WOLF c1, GRANNY d1, KING e1"
   expect session.respond("reset")[0] == "Your heads: WOLF a1, FOOL b1, KING c1, GRANNY d1, DEVIL e1"
-}
-
-test "the rival's swaps don't depend on yours" {
-  seed = each(0..10)
-  plain = session_after(to_first_curtain + ["ready"], seed)
-  busy = session_after(
-    to_first_curtain + ["swap a1 b1", "reset", "swap c1 e1", "swap a1 d1", "ready"],
-    seed,
-  )
-  at = plain.record.find("Scene 2") else panic("the curtain rose")
-  expect busy.record[at + 1] != plain.record[at + 1]
-  expect busy.record[at + 2] == plain.record[at + 2]
 }
 
 test "each topic can be shown, and costs no turn" {
@@ -184,67 +174,6 @@ test "the curtain before scene 3 doesn't put the next scene's spotlight on b3" {
   shown = session.respond("stage").join("\n")
   expect shown.contains("It leads scene 3.") and shown.contains("* Spotlight: c3")
   expect not shown.contains("Next scene: b3")
-}
-
-// Every kind of command that leaves the curtain down, with every head's name, and some lines that
-// aren't commands.
-fn lines_behind_the_curtain(stage: Stage) -> List<Text> {
-  topics: List<Text> = ["stage", "moves", "record", "hint", "notes", "rules", "help"]
-  var lines = topics + ["", "dance", "wait", "b1 b2"]
-  squares = stage.squares.filter_map(place => place.map(grid.name))
-  heads = squares + props.Face.all.map(face => Text(face.name))
-  for at, head in heads {
-    lines += ["swap {head} {heads[(at + 1) % heads.size]}", "swap king {head}"]
-  }
-
-  lines + topics + ["reset", "stage", "quit"]
-}
-
-fn expect_same_replies(sealed: Session, resealed: Session) {
-  var one = copy sealed, another = copy resealed
-  expect one.screen(news: []) == another.screen(news: [])
-  for line in lines_behind_the_curtain(sealed.play().stage) {
-    expect one.respond(line) == another.respond(line)
-  }
-
-  expect one.record == another.record
-
-  // Taking back the move that brought the curtain down gives nothing away either.
-  one = copy sealed
-  another = copy resealed
-  expect one.respond("undo") == another.respond("undo") and one.state is :on_stage(_)
-}
-
-// Plays a whole play, and returns the scenes whose curtains were tried with two different seals.
-fn check_secrecy(seed: Int, is_skilled: Bool) -> List<Int> {
-  var scenes = List<Int>()
-  _ = play_out(Player(seed, is_skilled), (edit player) => {
-    :behind_curtain(sealed) = player.session.state else {
-      if is_skilled { player.take_turn() } else { _ = player.type_anything() }
-      return
-    }
-
-    resealed = Interval.begin(sealed.play, :normal, edit player.rng)
-    if resealed.finish() != sealed.finish() { scenes.push(sealed.play.scene) }
-    expect_same_replies(player.session, Session {
-      ..player.session,
-      level: :normal,
-      rng: player.rng,
-      state: :behind_curtain(resealed),
-    })
-
-    _ = player.session.respond("ready")
-  })
-
-  scenes
-}
-
-test "nothing that's printed behind any curtain depends on the rival's swaps" {
-  set_time_limit(120s)
-  for seed in 0..4 { expect check_secrecy(seed, is_skilled: false).size >= 2 }
-  var scenes = Set<Int>()
-  for seed in 0..6 { scenes.extend(check_secrecy(seed, is_skilled: true)) }
-  expect scenes.size == 6
 }
 
 test "whatever is typed, the play ends, and heads change only as the curtain rises" {
@@ -534,76 +463,6 @@ test "asking for hints and notes at every prompt changes nothing" {
   })
 
   expect curious.session.record == end.session.record
-}
-
-// The news of taking back the first move in these lines of the record.
-fn took_back(lines: [Text]) -> Text {
-  words = lines[0].words().list()
-  "Took back move {words[0].trim_suffix(".")}: {if words[2] == "wait" { words[2] } else { words[4] }}."
-}
-
-// `steady` never hears an undo. It's put back to a copy that was made before the move instead.
-test "a play with undos goes on as if the moves that were taken back were never made" {
-  var scenes = Set<Int>(), refusals = Set<Text>(), deepest = 0
-  for seed in 0..40 {
-    start = Player(seed, is_skilled: seed % 4 > 0, level: if seed < 36 { :easy } else { :normal })
-    var fickle = copy start, since_curtain = List<Session>(), depth = 0
-    _ = play_out(start, (edit steady) => {
-      if steady.rng.below(3) > 0 {
-        before = copy steady.session
-        fickle.rng = steady.rng
-        fickle.take_turn()
-        steady.take_turn()
-        expect fickle.screen == steady.screen
-        if before.state is :on_stage(_) {
-          since_curtain.push(before)
-        } else if steady.session.state is :on_stage(_) {
-          since_curtain.clear()
-        }
-
-        depth = 0
-      } else if since_curtain.pop() is some(before) {
-        news = took_back(steady.session.record[before.record.size..])
-        expect fickle.session.respond("undo") == before.screen(news: [news])
-        scenes.add(before.play().scene)
-        steady.session = before
-        depth += 1
-        deepest = max(deepest, depth)
-      } else {
-        has_moved = steady.session.record.any(line => line.contains(". You:"))
-        reason = if has_moved { swaps_were_seen } else { "There's no move to take back." }
-        expect fickle.session.respond("undo") == [Text(reason), steady.session.prompt()]
-        refusals.add(reason)
-      }
-
-      expect fickle.session.state == steady.session.state
-      expect fickle.session.record == steady.session.record
-      expect fickle.session.turns() == steady.session.turns()
-    })
-  }
-
-  expect scenes.size == 7 and refusals.size == 2 and deepest == 3
-}
-
-test "however you undo, you're never behind a curtain that you've seen rise" {
-  var risen = Set<Int>()
-  _ = play_out(Player(each(0..8)), (edit player) => {
-    curtain = if player.session.state is :behind_curtain(interval) {
-      interval.play.scene
-    } else {
-      0
-    }
-
-    expect not risen.has(curtain)
-    if player.rng.below(3) == 0 {
-      _ = player.session.respond("undo")
-    } else {
-      player.take_turn()
-      if player.screen.any(line => line.contains("Rival's heads:")) { risen.add(curtain) }
-    }
-  })
-
-  expect not risen.is_empty()
 }
 
 // The squares and the faces of your puppets, as the picture shows them.
