@@ -43,6 +43,10 @@ fn lines_added(shorter: Str, longer: Str) -> List<Text> {
 pub const move_prompt = "Your move? (FROM TO, wait, moves, help)"
 pub const swaps_prompt = "Your swaps? (swap SQUARE SQUARE, swap SQUARE HEAD, reset, ready)"
 
+// With seed 26, you then wear a fool on a1 and a granny on d1, and have another of each in your
+// box.
+pub const to_full_box = "c1 c3\nswap a1 b1\nswap b1 e1\nready\ne1 d3\nc3 c5\nd3 e5\n"
+
 // Each line that doesn't suit the moment is refused, so this gets to the end of any play.
 fn idle_player() -> Text { "wait\nready\n".repeat(40) }
 
@@ -116,102 +120,6 @@ test "each play gets a new seed, and the seed that's printed repeats the play" w
     }
 
     expect seeds.size == 5
-  })
-}
-
-// With seed 26, you then wear a fool on a1 and a granny on d1, and have another of each in your
-// box.
-const to_full_box = "c1 c3\nswap a1 b1\nswap b1 e1\nready\ne1 d3\nc3 c5\nd3 e5\n"
-
-test "a swap of two faces in your box is refused, though you wear both too" with scenarios {
-  with_game(() => {
-    input = "swap fool granny\nswap a1 d1\nquit\n"
-    expect answers("--level easy --seed 26", to_full_box, input) == [
-      "Both of those heads are in your box. Name a square.",
-      swaps_prompt,
-      "Your heads: GRANNY a1, DEVIL b1, FOOL d1, WOLF e5, GRANNY in the box,",
-      "    FOOL in the box",
-      swaps_prompt,
-    ]
-  })
-}
-
-test "your earlier swaps outlast a swap that's refused for staying in your box" with scenarios {
-  with_game(() => {
-    input = "swap b1 e5\nSWAP GRANNY FOOL\nswap fool fool\nready\nquit\n"
-    lines = answers("--level easy --seed 26", to_full_box, input)
-    expect lines[..7] == [
-      "Your heads: FOOL a1, WOLF b1, GRANNY d1, DEVIL e5, GRANNY in the box,",
-      "    FOOL in the box",
-      swaps_prompt,
-      "Both of those heads are in your box. Name a square.",
-      swaps_prompt,
-      "Name two different heads.",
-      swaps_prompt,
-    ]
-    expect lines.last_items(11) == [
-      "Your box: heads GRANNY, FOOL; bodies slider, hopper",
-      "",
-      "Scene 3",
-      "     Your heads:    b1 DEVIL to WOLF, e5 WOLF to DEVIL",
-      "     Rival's heads: no change",
-      "  8. Rival: king walks b4-c3",
-      "",
-      "Scene 3 of 7, move 2 of 5. Applause: you 5, rival 2.",
-      "You threaten: nothing",
-      "Rival threatens: nothing",
-      "Your move? (FROM TO, wait, moves, help)",
-    ]
-  })
-}
-
-test "a head is in your box once you've swapped it there, until you reset" with scenarios {
-  with_game(() => {
-    input = "swap b1 fool\nswap granny devil\nswap devil wolf\nreset\nswap a1 fool\nquit\n"
-    expect answers("--level easy --seed 26", to_full_box, input) == [
-      "Your heads: FOOL a1, FOOL b1, GRANNY d1, WOLF e5, GRANNY in the box,",
-      "    DEVIL in the box",
-      swaps_prompt,
-      "Both of those heads are in your box. Name a square.",
-      swaps_prompt,
-      "Your heads: FOOL a1, FOOL b1, GRANNY d1, DEVIL e5, GRANNY in the box,",
-      "    WOLF in the box",
-      swaps_prompt,
-      "Your heads: FOOL a1, DEVIL b1, GRANNY d1, WOLF e5, GRANNY in the box,",
-      "    FOOL in the box",
-      swaps_prompt,
-      "Your heads: FOOL a1, DEVIL b1, GRANNY d1, WOLF e5, GRANNY in the box,",
-      "    FOOL in the box",
-      swaps_prompt,
-    ]
-  })
-}
-
-test "two of your puppets exchange heads at the last curtain" with scenarios {
-  with_game(() => {
-    earlier = "c1 c3\nready\nc3 e3\na1 c2\ne3 c3\nready\nc2 d4\nc3 c5\nready\n"
-      + "c5 a5\nd1 e2\nb1 a2\nready\na2 b3\nwait\nready\nwait\nwait\n"
-    lines = answers("--level easy --seed 2", earlier, "wait\nswap e1 e2\nquit\n")
-    expect lines.last_items(6) == [
-      "The rival has sealed its swaps. It leads scene 7. Applause: you 5, rival 6.",
-      "In your reach: GRANNY e2 > granny d3, DEVIL e1 > granny d3",
-      "In the rival's reach: granny d3 > GRANNY e2",
-      swaps_prompt,
-      "Your heads: FOOL b3, DEVIL e2, GRANNY e1, WOLF in the box",
-      swaps_prompt,
-    ]
-  })
-}
-
-test "the easy rival makes its third capture in scene 6" with scenarios {
-  with_game(() => {
-    earlier = "c1 c3\nready\nc3 a3\na3 a4\nd1 d2\nready\nd2 c3\nc3 b4\nready\n"
-      + "b1 b2\nb2 c2\nc2 b3\nready\nb3 c2\na1 b3\nready\n"
-    expect answers("--level easy --seed 10", earlier, "wait\n").last_items(3) == [
-      " 23. You:   wait",
-      " 24. Rival: granny hops e3xc2 and captures the FOOL",
-      "The rival wins: you have lost three puppets. Applause: you 5, rival 7.",
-    ]
   })
 }
 
@@ -606,83 +514,6 @@ test "a blank line gets the prompt, and a command that doesn't suit it is refuse
       == ["The curtain isn't down.", move_prompt]
     expect answers("--seed 2", "pass\n", each("moves\n", "b1 b2\n", "wait\n"))
       == ["Nobody moves while the curtain is down.", swaps_prompt]
-  })
-}
-
-// With seed 5, when the easy rival opens, both sides then have a threat.
-const to_both_threats = "d1 d2\nswap a1 c1\nswap b1 e1\nready\na1 c2\nd2 c3\n"
-  + "swap b1 e1\nswap c1 c2\nswap c2 c3\nready\nc3 d4\n"
-
-test "moves lists where each of your puppets may go, and marks its captures" with scenarios {
-  with_game(() => {
-    expect answers("--seed 2", "", "moves\n") == [
-      "WOLF a1 hops to c2 b3",
-      "FOOL b1 walks to a2 b2 c2",
-      "KING c1 slides to c2 c3 c4",
-      "GRANNY d1 walks to c2 d2 e2",
-      "DEVIL e1 hops to c2 d3",
-      move_prompt,
-    ]
-    expect answers("--level easy --seed 5 --second", to_both_threats, "moves\n") == [
-      "GRANNY c2 hops to a1 a3 e3 b4",
-      "FOOL b1 walks to a1 a2 b2",
-      "KING c1 slides to d1",
-      "WOLF d4 walks to d3 e3 c4 e4 xc5 xd5",
-      "DEVIL e1 hops to d3",
-      move_prompt,
-    ]
-  })
-}
-
-test "each illegal move is refused with its reason, and you may still capture" with scenarios {
-  with_game(() => {
-    input = "a1 a1\nb1 c1\nb1 d1\nc1 a1\nc3 a1\nd4 c3\nd4 e5\n"
-    options = "--level easy --seed 5 --second"
-    expect answers(options, to_both_threats, input).filter(line => line != move_prompt) == [
-      "Nobody is on a1.",
-      "Your own puppet is on c1.",
-      "Your walker on b1 can't reach d1.",
-      "Your slider's way to a1 is blocked.",
-      "The wolf c3 is the rival's.",
-      "WOLF doesn't beat wolf.",
-      "WOLF doesn't beat devil.",
-    ]
-    expect answers(options, "{to_both_threats}{input}", "d4c5\n").ends_with([
-      " 10. You:   WOLF walks d4xc5 and captures the fool",
-      " 11. Rival: wolf slides c3xc2 and captures the GRANNY",
-      "",
-      "Scene 3 of 7, move 5 of 5. Applause: you 3, rival 3.",
-      "You threaten: KING c1 > wolf c2, WOLF c5 > granny d5, DEVIL e1 > wolf c2",
-      "Rival threatens: nothing",
-      move_prompt,
-    ])
-  })
-}
-
-test "each illegal swap is refused with its reason, and the others stand" with scenarios {
-  with_game(() => {
-    earlier = "c1 c3\nswap a1 e1\nswap b1 c3\nswap e1 c3\nready\nc3 e3\nd1 c2\ne3 c3\n"
-      + "swap a1 c2\nswap b1 e1\nswap e1 c3\nswap c2 c3\nready\ne1 d3\nd3 e5\n"
-    input = "swap fool a1\nswap e5 fool\nswap e5 a5\nswap c1 e5\nswap wolf granny\n"
-    expect answers("--seed 2", earlier, input).filter(line => line != swaps_prompt) == [
-      "Your heads: FOOL a1, FOOL b1, WOLF e5, GRANNY in the box",
-      "Two of your puppets wear a fool head. Name a square.",
-      "The king a5 is the rival's.",
-      "Nobody is on c1.",
-      "Your heads: FOOL a1, FOOL b1, GRANNY e5, WOLF in the box",
-    ]
-    expect answers("--seed 2", "{earlier}{input}stage\n", "ready\n").ends_with([
-      "Your box: heads WOLF; bodies hopper",
-      "",
-      "Scene 4",
-      "     Your heads:    a1 GRANNY to FOOL, e5 WOLF to GRANNY",
-      "     Rival's heads: d4 granny to king",
-      "",
-      "Scene 4 of 7, move 1 of 5. Applause: you 4, rival 4.",
-      "You threaten: FOOL a1 > devil c2, FOOL b1 > devil c2",
-      "Rival threatens: king d4 > GRANNY e5, wolf d5 > GRANNY e5",
-      move_prompt,
-    ])
   })
 }
 

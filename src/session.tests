@@ -112,13 +112,6 @@ const no_move = "There's no move to take back."
 const swaps_were_seen =
   "You've seen the rival's swaps since your last move, so it can't be taken back."
 
-test "the rival answers a move, and opens if it's asked to" {
-  session = session_after(["b1 b2"])
-  expect session.record.size == 4 and session.record[1] == "  1. You:   FOOL walks b1-b2"
-  expect session.record[2].starts_with("  2. Rival: ")
-  expect Session.new(:easy, :rival, 1).record[1].starts_with("  1. Rival: ")
-}
-
 test "a line that's refused gets a reason and changes nothing" {
   (before, line, reason) = each(
     (List<Text>(), "dance", "That isn't a command. Type help for the list."),
@@ -136,13 +129,6 @@ test "a line that's refused gets a reason and changes nothing" {
   var untouched = session_after(before)
   expect session.state == untouched.state and session.record == untouched.record
   expect session.rng.next() == untouched.rng.next()
-}
-
-test "swaps build on each other, until they're reset" {
-  var session = session_after(to_first_curtain + ["swap a1 c1"])
-  expect session.respond("swap king devil")[0]
-    == "Your heads: DEVIL a1, FOOL b1, WOLF c1, GRANNY d1, KING e1"
-  expect session.respond("reset")[0] == "Your heads: WOLF a1, FOOL b1, KING c1, GRANNY d1, DEVIL e1"
 }
 
 test "each topic can be shown, and costs no turn" {
@@ -232,83 +218,6 @@ test "each spotlight that a screen names is the one that's judged as that scene 
   }
 
   expect checked.size == 7
-}
-
-test "acting out the record gives the stage, at every point of a play" {
-  seed = each(0..20)
-  RandomPlay { prompts, end } = random_play(seed, is_skilled: seed >= 10)
-  for Player { session, .. } in prompts {
-    var asking = copy session
-    expect asking.respond("record") == session.record + [session.prompt()]
-  }
-
-  opening = puppets_on(Stage.opening())
-  for Player { session, .. } in prompts + [end] {
-    expect audience.act_out(opening, session.record) == puppets_on(session.play().stage)
-  }
-}
-
-test "at any curtain, each of your puppets can put on each head from your box" {
-  var tried = 0
-  for seed in 0..6 {
-    for Player { session, .. } in random_play(seed, is_skilled: true).prompts {
-      :behind_curtain(interval) = session.state else continue
-      seen = interval.preview().stage
-      for boxed in seen.boxed(:you) {
-        face = seen.heads[boxed].face.name.upper_ascii()
-        for puppet in puppets_on(seen).filter(puppet => puppet.is_yours()) {
-          var trial = copy session
-          _ = trial.respond("swap {puppet.square()} {face}")
-          expect audience.puppets(trial.respond("stage")).has(audience.Puppet { ..puppet, face })
-          tried += 1
-        }
-      }
-    }
-  }
-
-  expect tried >= 20
-}
-
-test "at every curtain, any two of your puppets can exchange heads" {
-  var scenes = Set<Int>()
-  for seed in 0..6 {
-    for Player { session, .. } in random_play(seed, is_skilled: true).prompts {
-      :behind_curtain(interval) = session.state else continue
-      yours = puppets_on(interval.preview().stage).filter(puppet => puppet.is_yours())
-      for one in yours {
-        for other in yours.filter(puppet => puppet != one) {
-          var trial = copy session
-          expect trial.respond("swap {one.square()} {other.square()}")[0]
-            .starts_with("Your heads: ")
-          shown = audience.puppets(trial.respond("stage"))
-          expect shown.has(audience.Puppet { ..one, face: other.face })
-          expect shown.has(audience.Puppet { ..other, face: one.face })
-          scenes.add(interval.play.scene)
-        }
-      }
-    }
-  }
-
-  expect scenes.size == 6
-}
-
-test "at every level and every move of a play, the rival takes a capture that wins" {
-  (level, moves_made) = (each(Level.all), each(1..32))
-
-  // The rival has two captures, and whatever head its walker on c4 wears, it beats one of your
-  // puppets. You hold every spotlight, so even on the last move only a capture wins.
-  stage = stage_of(
-    "wolf@box fool@box king@c3 granny@b3 devil@d3",
-    "wolf@a5 fool@c4 devil@c5 granny@d5 king@e5",
-  )
-  var play = Play.new(stage, if moves_made % 2 == 1 { :you } else { :rival })
-  wait_until(edit play, moves_made - 1)
-  if play.phase() is :curtain { play.raise_curtain([], []) }
-  var session = session_at(play, level, seed: moves_made)
-  _ = session.respond("wait")
-  if session.state is :behind_curtain(_) { _ = session.respond("ready") }
-  expect session.play().phase() == :over(:rout(:rival))
-  expect session.play().moves_made == moves_made + 1
 }
 
 test "the status line counts the scenes and moves, and says who leads the next scene" {
