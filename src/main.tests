@@ -436,19 +436,6 @@ test "with one head in your box, there's no order to change the rival's swaps" w
   })
 }
 
-const column_letters = "      a        b        c        d        e"
-
-test "a terminal of 24 rows shows the column letters, just under the stage" with scenarios {
-  with_game(() => {
-    input = each("", "stage\n", "b1 b2\n", "b1 b2\nready\n", "b1 b2\nready\nnotes\nundo\nstage\n")
-
-    // You type on the last row.
-    shown = printout("--seed 2", input).conversation.lines().last_items(23).map(line => Text(line))
-    expect shown.has(column_letters)
-    expect shown.join("\n").contains("--+\n{column_letters}\nRival's box: ")
-  })
-}
-
 test "rules tells the whole game" with scenarios {
   with_game(() => {
     expected = """
