@@ -17,6 +17,9 @@ pub fn session_at(play: Play, level: Level = :easy, seed: Int = 1) -> Session {
   Session { ..Session.new(level, :you, seed), state: :on_stage(play) }
 }
 
+// For the tests of other modules, which can't see inside a session.
+pub fn play_of(session: Session) -> Play { session.play() }
+
 // Someone who plays at random, and the latest screen that they were shown. Random moves are soon
 // routed, so it takes a skilled player to see the last scenes.
 pub data Player { session: Session, screen: List<Text>, rng: Rng, is_skilled: Bool }
@@ -155,114 +158,6 @@ test "whatever is typed, the play ends, and heads change only as the curtain ris
   }).session
 
   expect end.record[end.record.size - 1].ends_with(view.score(end.play()))
-}
-
-// Each line of a scene's hint as it's printed, such as ("+1", ["b1-b2", "wait"]).
-fn hinted(session: Session) -> List<(Text, List<Text>)> {
-  lines = session.show(:hint)
-  lines[1..lines.size - 1].map(line => {
-    (outlook, some(moves)) = line.trim().cut_text(": ") else panic("a line names its outlook")
-    (Text(outlook), moves.split_text(", ").map(move => Text(move)))
-  })
-}
-
-fn worth(outlook: Str) -> Int {
-  match outlook {
-    "win" => 1000
-    "draw" => 0
-    "loss" => -1000
-    else => outlook.to_int() else panic("not an outlook")
-  }
-}
-
-// The worst that the scene can end for you, if you take any move of the hint's top line and the
-// rival takes any move at all.
-fn worst_ending(play: Play) -> Int {
-  endings = match play.phase() {
-    :turn(:rival) => play.moves().map(move => worst_ending(play_after(play, move)))
-    :turn(:you) =>
-      hinted(session_at(play))[0].1.map(name => worst_ending(play_after_typing(play, name)))
-    :curtain => return play.applause(:you) - play.applause(:rival)
-    :over(:draw) => return worth("draw")
-    :over(:rout(winner) | :more_applause(winner)) =>
-      return worth(if winner == :you { "win" } else { "loss" })
-  }
-
-  endings.min() else panic("there's always a move")
-}
-
-fn play_after_typing(play: Play, line: Str) -> Play {
-  some(:step(from, to)) = command.parse(line) else return play_after(play, :wait)
-  body = play.stage.occupant(from) else panic("nobody stands there")
-  play_after(play, :step(Step { body, to }))
-}
-
-test "following the hint ends the scene as well as it promised, whatever the rival does" {
-  var scenes = Set<Int>()
-  for seed in 0..3 {
-    _ = play_out(Player(seed, is_skilled: true), (edit player) => {
-      // Every line of play is tried, so this starts at most four moves from the curtain.
-      play = player.session.play()
-      if play.phase() is :turn(_) and play.moves_left_in_scene() <= 4 {
-        for (outlook, moves) in hinted(player.session) {
-          move = player.rng.choice(moves) else panic("a line has a move")
-          expect worst_ending(play_after_typing(play, move)) == worth(outlook)
-          scenes.add(play.scene)
-        }
-      }
-
-      player.take_turn()
-    })
-  }
-
-  expect scenes.size == 7
-}
-
-test "each hint has every legal move once and in order, and the notes agree with the hints" {
-  var notes: List<Text> = ["Notes on your moves:"]
-  end = play_out(Player(each(0..8)), (edit player) => {
-    play = player.session.play()
-    if play.phase() is :curtain { return player.take_turn() }
-
-    hint = hinted(player.session)
-    listed = hint.flat_map(((_, moves)) => moves)
-    expect listed.size == play.moves().size
-    expect play.moves().all(move => {
-      listed.any(name => play_after_typing(play, name) == play_after(play, move))
-    })
-
-    for at in 1..hint.size { expect worth(hint[at - 1].0) > worth(hint[at].0) }
-    for (_, moves) in hint {
-      expect moves.map(name => (name == "wait", Text(name[..2]), Text(name[3..]))).is_sorted()
-    }
-
-    line = if player.rng.below(3) == 0 { player.rng.below(hint.size) } else { 0 }
-    move = player.rng.choice(hint[line].1) else panic("a line has a move")
-    known = player.session.record.size
-    _ = player.session.respond(move)
-    if line > 0 {
-      number = player.session.record[known][..4]
-      notes.push("{number} {move} ({hint[line].0}). Best ({hint[0].0}): {hint[0].1.join(", ")}")
-    }
-  })
-
-  expect prompter.notes(end.session.turns()) == if notes.size > 1 { notes } else { ["No notes."] }
-}
-
-test "asking for hints and notes at every prompt changes nothing" {
-  seed = each(0..4)
-  var curious = Player(seed)
-  end = play_out(Player(seed), (edit quiet) => {
-    for line in ["hint", "notes"] {
-      expect curious.session.respond(line).last() == quiet.screen.last()
-    }
-
-    curious.take_turn()
-    quiet.take_turn()
-    expect curious.screen == quiet.screen
-  })
-
-  expect curious.session.record == end.session.record
 }
 
 // The squares and the faces of your puppets, as the picture shows them.
