@@ -70,7 +70,8 @@ fn faces_on_stage(stage: Stage) -> List<Face> {
   faces
 }
 
-// The swaps of a Fisher-Yates shuffle of all the heads that a side holds.
+// The swaps of a Fisher-Yates shuffle of all the heads that a side holds. What it gives depends on
+// how they lie, which is why box_order.stet puts your box in order first.
 fn random_swaps(stage: Stage, side: Side, edit rng: Rng) -> List<Swap> {
   claim result.all(swap => stage.may_swap(side, swap))
 

@@ -1,5 +1,7 @@
 // The time behind the curtain, when each side's swaps are secret. The rival's are settled as the
 // interval begins, before any of yours exist, and no other module can read them.
+part box_order
+
 import random { Rng }
 import ./casting
 import ./level { Level }
@@ -26,10 +28,9 @@ pub fn Interval.begin(play: Play, level: Level, edit rng: Rng) -> Interval {
     breadth == level.swap_breadth and depth == level.swap_depth
   }
 
-  claim before casting.choose_swaps(given, _, _, _, _) { given == play.with_your_box_in_order() }
+  claim before casting.choose_swaps(given, _, _, _, _) { given == with_your_box_in_order(play) }
 
-  // The rival guesses your swaps by shuffling your heads, and a shuffle depends on how they lie.
-  seen = play.with_your_box_in_order()
+  seen = with_your_box_in_order(play)
   rivals = casting.choose_swaps(seen, :rival, level.swap_breadth, level.swap_depth, edit rng)
   Interval { play, rivals, yours: [] }
 }
@@ -101,21 +102,4 @@ pub proof fn your_heads_are_as_previewed(interval: Interval) {
       interval.finish().stage.heads[body] == interval.preview().stage.heads[body]
     }
   }
-}
-
-// The record doesn't give the order of the heads in your box, so the rival can't go by it. With the
-// same luck it seals the same swaps, and has the same luck left.
-pub fn rival_ignores_your_box_order(
-  one: Play,
-  another: Play,
-  level: Level,
-  rng: Rng,
-) -> ProofOnly<Bool> {
-  proved require one.phase() is :curtain and one.differs_only_in_your_box_order(another)
-  claim result
-
-  var luck = copy rng, same_luck = copy rng
-  first = Interval.begin(one, level, edit luck)
-  second = Interval.begin(another, level, edit same_luck)
-  proof_only(first.rivals == second.rivals and identical(luck, same_luck))
 }

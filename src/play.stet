@@ -1,7 +1,7 @@
 // The course of a play: turns, scenes, the curtain, applause and the ending.
 import ./grid { Square }
 import ./props { Side, body_count, owner }
-import ./stage { Stage, Step, Swap, is_exchange, is_fair_step, source }
+import ./stage { Stage, Step, Swap, is_fair_step, source }
 
 pub const scene_count = 7
 const moves_per_scene = 5  // It's odd, so that the sides take turns to lead a scene.
@@ -196,29 +196,16 @@ pub fn Play.raise_curtain(edit self, yours: [Swap], rivals: [Swap]) {
   @scene += 1
 }
 
-// The same play, but your box lists its heads in the order king, wolf, granny, fool, devil. A third
-// capture ends the play, so at a curtain there are at most two.
-pub fn Play.with_your_box_in_order(self) -> Play {
-  proved require @phase() is :curtain
-  claim result == self or @differs_only_in_your_box_order(result)
-  claim every at in 1..@stage.boxed(:you).size {
-    (bodies, heads) = (result.stage.boxed(:you), result.stage.heads)
-    Int(heads[bodies[at - 1]].face) <= Int(heads[bodies[at]].face)
-  }
+// The same curtain, as it would be if a side's heads lay differently.
+pub fn Play.rearranged(self, side: Side, swaps: [Swap]) -> Play {
+  proved require @phase() is :curtain and swaps.all(swap => @stage.may_swap(side, swap))
+  claim @differs_only_in_heads(result)
 
-  var tidy = copy self
-  if @stage.boxed(:you) is [a, b] and Int(@stage.heads[a].face) > Int(@stage.heads[b].face) {
-    tidy.stage.rearrange(:you, [Swap { a, b }])
-  }
-
-  tidy
+  var other = copy self
+  other.stage.rearrange(side, swaps)
+  other
 }
 
-// Your box has two different faces the other way round, and all else is the same.
-pub spec fn Play.differs_only_in_your_box_order(self, other: Play) -> Bool {
-  [a, b] = @stage.boxed(:you)[..] else return false
-  @stage.heads[a].face != @stage.heads[b].face
-    and is_exchange(@stage, other.stage, Swap { a, b })
-    and other.stage.squares == @stage.squares
-    and other == Play { ..self, stage: other.stage }
+pub spec fn Play.differs_only_in_heads(self, other: Play) -> Bool {
+  other.stage.squares == @stage.squares and other == Play { ..self, stage: other.stage }
 }

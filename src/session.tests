@@ -1,5 +1,4 @@
 import ./audience
-import ./helpers { random_stage, stage_of, wait_until }
 import ./props
 
 fn session_after(lines: [Text], seed: Int = 1) -> Session {
@@ -108,6 +107,20 @@ fn puppets_on(stage: Stage) -> List<audience.Puppet> {
   })
 }
 
+// The squares and the faces of your puppets, as the picture shows them.
+pub fn your_cast(session: Session) -> List<audience.Puppet> {
+  audience.puppets(session.screen(news: [])).filter(puppet => puppet.is_yours())
+}
+
+// Each of your puppets may try on a few heads, from the box or from another puppet.
+pub fn try_heads_on(edit session: Session, edit rng: Rng) {
+  squares = your_cast(session).map(puppet => puppet.square())
+  heads = squares + props.Face.all.map(face => Text(face.name))
+  for _ in 0..rng.below(12) {
+    _ = session.respond("swap {squares[rng.below(squares.size)]} {heads[rng.below(heads.size)]}")
+  }
+}
+
 const to_first_curtain: List<Text> = ["wait"]
 
 const no_move = "There's no move to take back."
@@ -158,71 +171,4 @@ test "whatever is typed, the play ends, and heads change only as the curtain ris
   }).session
 
   expect end.record[end.record.size - 1].ends_with(view.score(end.play()))
-}
-
-// The squares and the faces of your puppets, as the picture shows them.
-fn your_cast(session: Session) -> List<audience.Puppet> {
-  audience.puppets(session.screen(news: [])).filter(puppet => puppet.is_yours())
-}
-
-// Each of your puppets may try on a few heads, from the box or from another puppet.
-fn try_heads_on(edit session: Session, edit rng: Rng) {
-  squares = your_cast(session).map(puppet => puppet.square())
-  heads = squares + props.Face.all.map(face => Text(face.name))
-  for _ in 0..rng.below(12) {
-    _ = session.respond("swap {squares[rng.below(squares.size)]} {heads[rng.below(heads.size)]}")
-  }
-}
-
-// Gives your puppets these faces, one after another.
-fn dress_as(edit session: Session, cast: [audience.Puppet]) {
-  for at, puppet in cast {
-    undressed = your_cast(session)[at..]
-    wearer = undressed.first_where(other => other.face == puppet.face).map(other => other.square())
-    _ = session.respond("swap {puppet.square()} {wearer else puppet.face}")
-  }
-
-  expect your_cast(session)[..] == cast
-}
-
-// `again` makes the same moves as `first`, and gets the same faces by swaps of its own.
-test "a play can be repeated, whichever swaps put the same faces on your puppets" {
-  set_time_limit(120s)
-  var reordered_boxes = 0, exchanged_twins = 0
-  for seed in 0..400 {
-    // Few plays from the opening fill your box, so most of these start where it's full already.
-    stage = if seed < 10 { Stage.opening() } else { random_stage(seed) }
-    if seed >= 10 and (stage.captures(:you) != 2 or stage.captures(:rival) > 2) { continue }
-    level = if seed % 3 == 0 { Level.normal } else { Level.easy }
-    var again = session_at(Play.new(stage, :you), level, seed)
-    end = play_out(Player.joining(again, seed, is_skilled: seed < 10), (edit first) => {
-      if first.session.play().phase() is :turn(_) {
-        move = first.choose_move()
-        _ = first.session.respond(move)
-        _ = again.respond(move)
-      } else {
-        (one, other) = (first.session.play().stage.heads, again.play().stage.heads)
-        if one[..].map(head => head.face) != other[..].map(head => head.face) {
-          reordered_boxes += 1
-        } else if one != other {
-          exchanged_twins += 1
-        }
-
-        try_heads_on(edit first.session, edit first.rng)
-        try_heads_on(edit again, edit first.rng)
-        dress_as(edit again, your_cast(first.session))
-        _ = first.session.respond("ready")
-        _ = again.respond("ready")
-      }
-
-      expect again.record == first.session.record
-    })
-
-    if seed % 10 == 0 {
-      expect prompter.notes(again.turns()) == prompter.notes(end.session.turns())
-    }
-  }
-
-  // Those are the two things that the record leaves out, so the rival has to have met both.
-  expect reordered_boxes >= 10 and exchanged_twins >= 10
 }
