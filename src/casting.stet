@@ -3,7 +3,7 @@
 // guesses at the other side's, works out how often to use each, and then draws one.
 import random { Rng }
 import ./play { Play }
-import ./props { Body, Face, Side, body_count }
+import ./props { Face, Side }
 import ./search
 import ./stage { Stage, Swap }
 
@@ -75,13 +75,9 @@ fn faces_on_stage(stage: Stage) -> List<Face> {
 fn random_swaps(stage: Stage, side: Side, edit rng: Rng) -> List<Swap> {
   claim result.all(swap => stage.may_swap(side, swap))
 
-  var held = List<Body>(), swaps = List<Swap>()
-  for body in 0..body_count {
-    if stage.holder(body) != side { continue }
-    held.push(body)
-    swaps.push(Swap { a: body, b: held[rng.below(held.size)] })
-  }
-
+  held = stage.held_by(side)
+  var swaps = List<Swap>()
+  for at, body in held { swaps.push(Swap { a: body, b: held[rng.below(at + 1)] }) }
   swaps
 }
 

@@ -159,7 +159,7 @@ pub fn play_after(play: Play, move: Move) -> Play {
 
   var next = copy play
 
-  // allow(slow-guard): every move that's really played should be checked against the rules.
+  // allow(slow-guard): it's a pass over ten bodies, and it keeps the play and the search to the rules.
   next.make_move(move)
   next
 }

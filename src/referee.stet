@@ -126,14 +126,12 @@ fn your_face(stage: Stage, face: Face) -> Body {
     if is_your_only(stage, face, body) { succeeds }
   }
 
-  var worn = List<Body>()
-  for body in 0..body_count {
-    if stage.holder(body) != :you or stage.heads[body].face != face { continue }
-    if stage.squares[body] is none { return body }
-    worn.push(body)
-  }
+  bodies = stage.held_by(:you).filter(body => stage.heads[body].face == face)
+  if bodies.first_where(body => stage.squares[body] is none) is some(boxed) { return boxed }
 
-  match worn {
+  // No body is listed twice, so a second one is another puppet.
+  prove if bodies.size >= 2 { bodies.count_of(bodies[0]) == 1 and bodies[0] != bodies[1] }
+  match bodies {
     [body] => body
     [] => fail Refusal { message: "You have no {face.name} head." }
     else => fail Refusal { message: "Two of your puppets wear a {face.name} head. Name a square." }

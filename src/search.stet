@@ -148,11 +148,7 @@ fn score_move(play: Play, move: Move, depth: Int, low: Int, high: Int) -> Int {
 
   decreases (32 - play.moves_made, 0)
 
-  var next = copy play
-
-  // allow(slow-guard): the check is a pass over ten bodies, and it keeps the search to the rules.
-  next.make_move(move)
-  -search(next, depth - 1, -high, -low)
+  -search(play_after(play, move), depth - 1, -high, -low)
 }
 
 // Scores the play for its mover, without looking ahead.

@@ -1,7 +1,7 @@
 // Draws the stage as lines of text. Your puppets are in capitals, and the rival's aren't.
 import ./grid { Square }
 import ./play { Play, scene_count, spotlight }
-import ./props { Body, Face, Side, body_count, gait }
+import ./props { Body, Face, Side, gait }
 import ./stage { Clash, Stage }
 
 const screen_width = 80
@@ -99,12 +99,7 @@ pub fn exposure(stage: Stage) -> List<Text> {
 
 // Every head that you hold, and where it is.
 pub fn your_heads(stage: Stage) -> Text {
-  var names = List<Text>()
-  for body in 0..body_count {
-    if stage.holder(body) == :you { names.push(puppet_name(stage, body)) }
-  }
-
-  "Your heads: {names.join(", ")}"
+  "Your heads: {stage.held_by(:you).map(body => puppet_name(stage, body)).join(", ")}"
 }
 
 // A line for each of your puppets, with the squares that it may go to. An x marks a capture.
