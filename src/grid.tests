@@ -1,4 +1,4 @@
-fn at(word: Str) -> Square { parse(word) else panic("not a square") }
+import ./helpers { at }
 
 fn reach(gait: Gait, from: Str) -> Text { gait.destinations(at(from)).map(name).join(" ") }
 

@@ -2,7 +2,7 @@
 import random
 import ./grid { Square }
 import ./play { Play }
-import ./props { body_count }
+import ./props { Side, body_count }
 import ./stage { Stage, Step }
 
 pub fn at(word: Str) -> Square { grid.parse(word) else panic("not a square") }
@@ -20,6 +20,15 @@ pub fn stage_of(yours: Str, rivals: Str) -> Stage {
   }
 
   Stage.new(squares, heads)
+}
+
+// Your sliding king on c1 looks up the file at a wolf, and along the rank at a friend. The rival's
+// hopping devil is wherever the test needs it.
+pub fn crossroads(devil_on: Str) -> Stage {
+  stage_of(
+    "wolf@a1 fool@a2 king@c1 granny@box devil@box",
+    "wolf@c3 fool@box king@b3 granny@c5 devil@{devil_on}",
+  )
 }
 
 // Any heads on any bodies on any squares, with about one puppet in six captured.
@@ -57,10 +66,16 @@ pub fn wait_until(edit play: Play, moves_made: Int) {
   }
 }
 
-// A play in which it's your turn once both sides have waited for this many moves.
-pub fn your_turn(stage: Stage, moves_made: Int) -> Play {
-  var play = Play.new(stage, if moves_made % 2 == 0 { :you } else { :rival })
+// A play in which it's someone's turn once both sides have waited for this many moves. If that
+// brought the curtain down, it has risen again.
+pub fn after_waiting(stage: Stage, opener: Side, moves_made: Int) -> Play {
+  var play = Play.new(stage, opener)
   wait_until(edit play, moves_made)
   if play.phase() is :curtain { play.raise_curtain([], []) }
   play
+}
+
+// The same, with the opener that makes it your turn.
+pub fn your_turn(stage: Stage, moves_made: Int) -> Play {
+  after_waiting(stage, if moves_made % 2 == 0 { :you } else { :rival }, moves_made)
 }

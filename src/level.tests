@@ -1,6 +1,5 @@
 import random
-import ./helpers { at, stage_of, wait_until }
-import ./play { Play }
+import ./helpers { after_waiting, at, stage_of }
 import ./search
 import ./self_play
 import ./stage { Step }
@@ -16,9 +15,8 @@ test "only hard finds a win that's five moves away" {
     "wolf@e3 king@box fool@d3 devil@box wolf@a3",
     "granny@d1 devil@c4 granny@a4 fool@box king@e4",
   )
-  var play = Play.new(stage, :rival), rng = random.new(1)
-  wait_until(edit play, 2)
-  play.raise_curtain([], [])
+  play = after_waiting(stage, :rival, 2)
+  var rng = random.new(1)
   level = each(Level.all)
   move = search.best_move(play, level.move_depth, edit rng)
   expect (move == :step(Step { body: 9, to: at("c3") })) == (level == :hard)

@@ -1,7 +1,7 @@
 // Your moves, the rival's answers and the record of both.
 import server/scenarios
 import ./audience
-import ./helpers { stage_of, wait_until }
+import ./helpers { stage_of, your_turn }
 import ./main { answers, move_prompt, with_game }
 
 test "the rival answers a move, and opens if it's asked to" {
@@ -70,10 +70,7 @@ test "at every level and every move of a play, the rival takes a capture that wi
     "wolf@box fool@box king@c3 granny@b3 devil@d3",
     "wolf@a5 fool@c4 devil@c5 granny@d5 king@e5",
   )
-  var play = Play.new(stage, if moves_made % 2 == 1 { :you } else { :rival })
-  wait_until(edit play, moves_made - 1)
-  if play.phase() is :curtain { play.raise_curtain([], []) }
-  var session = session_at(play, level, seed: moves_made)
+  var session = session_at(your_turn(stage, moves_made - 1), level, seed: moves_made)
   _ = session.respond("wait")
   if session.state is :behind_curtain(_) { _ = session.respond("ready") }
   expect session.play().phase() == :over(:rout(:rival))

@@ -1,10 +1,9 @@
 import ./helpers { act, at, stage_of, wait_until }
+import ./play { play_after }
 import ./stage { Step, Swap }
 
 fn lines_of(before: Play, move: Move) -> List<Text> {
-  var after = copy before
-  after.make_move(move)
-  move_lines(before, move, after)
+  move_lines(before, move, play_after(before, move))
 }
 
 test "a step, a wait and the curtain" {

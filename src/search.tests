@@ -1,4 +1,4 @@
-import ./helpers { act, at, random_stage, stage_of, wait_until }
+import ./helpers { act, after_waiting, at, random_stage, stage_of, wait_until }
 import ./stage { Step }
 
 fn choice(play: Play, depth: Int, seed: Int) -> Move {
@@ -19,10 +19,9 @@ fn minimax_after(play: Play, move: Move, depth: Int) -> Int {
 
 test "pruning doesn't change the score, or the worth of the chosen move" {
   for seed in 0..30 {
-    var play = Play.new(random_stage(seed), Side.all[seed % 2])
-    if play.phase() is :over(_) { continue }
-    wait_until(edit play, 2 + seed % 5)
-    if play.phase() is :curtain { play.raise_curtain([], []) }
+    stage = random_stage(seed)
+    if Play.new(stage, :you).phase() is :over(_) { continue }
+    play = after_waiting(stage, Side.all[seed % 2], 2 + seed % 5)
     expected = minimax(play, 3)
     expect worth(play, play.mover(), 3) == expected
     expect worth(play, play.mover().other(), 3) == -expected
@@ -34,10 +33,9 @@ test "at every move of a play, the chosen move is one that minimax rates best" {
   moves_made = each(0..32)
   var tried = 0
   for seed in 4 * moves_made..4 * moves_made + 4 {
-    var play = Play.new(random_stage(seed), Side.all[seed % 2])
-    if play.phase() is :over(_) { continue }
-    wait_until(edit play, moves_made)
-    if play.phase() is :curtain { play.raise_curtain([], []) }
+    stage = random_stage(seed)
+    if Play.new(stage, :you).phase() is :over(_) { continue }
+    play = after_waiting(stage, Side.all[seed % 2], moves_made)
     for depth in 1..=2 {
       expect minimax_after(play, choice(play, depth, seed), depth) == minimax(play, depth)
     }

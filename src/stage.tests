@@ -1,12 +1,4 @@
-import ./helpers { at, random_stage, stage_of }
-
-// Your sliding king on c1 looks up the file at a wolf, and along the rank at a devil and a friend.
-fn crossroads() -> Stage {
-  stage_of(
-    "wolf@a1 fool@a2 king@c1 granny@box devil@box",
-    "wolf@c3 fool@box king@b3 granny@c5 devil@d1",
-  )
-}
+import ./helpers { at, crossroads, random_stage }
 
 test "nothing can be captured at the start" {
   stage = Stage.opening()
@@ -16,14 +8,14 @@ test "nothing can be captured at the start" {
 }
 
 test "a captured puppet goes to its captor's box" {
-  var stage = crossroads()
+  var stage = crossroads(devil_on: "d1")
   expect stage.take_step(Step { body: 2, to: at("c3") }) == 5
   expect stage.occupant(at("c3")) == 2 and stage.occupant(at("c1")) is none
   expect stage.boxed(:you) == [5, 6] and stage.boxed(:rival) == [3, 4]
 }
 
 test "each obstacle" {
-  stage = crossroads()
+  stage = crossroads(devil_on: "d1")
   expect stage.obstacle(Step { body: 3, to: at("e4") }) == :off_stage
   expect stage.obstacle(Step { body: 2, to: at("c5") }) == :out_of_reach
   expect stage.obstacle(Step { body: 2, to: at("c1") }) == :out_of_reach
@@ -33,7 +25,7 @@ test "each obstacle" {
 }
 
 test "a side holds its own puppets on stage and the ones that it has captured" {
-  stage = crossroads()
+  stage = crossroads(devil_on: "d1")
   expect stage.may_swap(:you, Swap { a: 0, b: 2 }) and stage.may_swap(:you, Swap { a: 0, b: 6 })
   expect not stage.may_swap(:you, Swap { a: 0, b: 5 })  // It's the rival's, and on stage.
   expect not stage.may_swap(:you, Swap { a: 3, b: 0 })  // It's in the rival's box.
@@ -41,7 +33,7 @@ test "a side holds its own puppets on stage and the ones that it has captured" {
 }
 
 test "a head from the box changes whom a puppet can capture, and not how it moves" {
-  var stage = crossroads()
+  var stage = crossroads(devil_on: "d1")
   stage.rearrange(:you, [Swap { a: 2, b: 6 }])
   expect stage.heads[2] == Head { face: :fool, maker: :rival } and stage.heads[6].face == :king
   expect stage.obstacle(Step { body: 2, to: at("d1") }) is none

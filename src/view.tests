@@ -1,14 +1,7 @@
-import ./helpers { random_stage, stage_of, wait_until }
-
-fn crossroads() -> Stage {
-  stage_of(
-    "wolf@a1 fool@a2 king@c1 granny@box devil@box",
-    "wolf@c3 fool@box king@b3 granny@c5 devil@b2",
-  )
-}
+import ./helpers { crossroads, random_stage, wait_until }
 
 test "the picture has every head and body, the spotlight and the circle" {
-  expect picture(Play.new(crossroads(), :you)) == [
+  expect picture(Play.new(crossroads(devil_on: "b2"), :you)) == [
     "  +--------+--------+--------+--------+--------+",
     "5 |        |        | granny |        |        |  king   beats wolf, granny",
     "  |        |        | walks  |        |        |  wolf   beats granny, fool",
@@ -45,7 +38,7 @@ test "each scene's picture marks its spotlight, and names it and the next one" {
 }
 
 test "threats are listed for both sides" {
-  expect threats(crossroads()) == [
+  expect threats(crossroads(devil_on: "b2")) == [
     "You threaten: FOOL a2 > king b3, FOOL a2 > devil b2, KING c1 > wolf c3",
     "Rival threatens: wolf c3 > FOOL a2",
   ]
@@ -53,7 +46,7 @@ test "threats are listed for both sides" {
 }
 
 test "your moves are listed by puppet, with the captures marked" {
-  expect your_moves(crossroads())
+  expect your_moves(crossroads(devil_on: "b2"))
     == ["WOLF a1 hops to c2", "FOOL a2 walks to b1 xb2 a3 xb3", "KING c1 slides to b1 d1 e1 c2 xc3"]
 }
 
