@@ -9,14 +9,35 @@ pub fn Puppet.square(self) -> Text { "{"abcde"[@file..@file + 1]}{@rank + 1}" }
 
 fn Puppet.name(self) -> Text { "{@face} {@square()}" }
 
+// The rows from the one that has this rank's number on.
+pub fn from_rank(screen: [Text], number: Int) -> List<Text> {
+  row = screen.find_where(line => line.starts_with("{number} |")) else panic("no such rank")
+  copy screen[row..]
+}
+
+// The rows above the prop boxes, which have the stage and the reminders beside it.
+pub fn above_boxes(screen: [Text]) -> List<Text> {
+  row = screen.find_where(line => line.starts_with("Rival's box: ")) else panic("there's no box")
+  copy screen[..row]
+}
+
+// Where a file's cell starts in a row. That's the edge where a spotlight has its first star.
+pub fn cell_start(file: Int) -> Int { "5 |".size + file * "*granny*|".size }
+
+fn word_in(row: Str, file: Int) -> Text {
+  row[cell_start(file) + "*".size..].first_bytes("granny".size).trim()
+}
+
+// A row of the stage, without the reminder beside it.
+pub fn without_reminder(row: Str) -> Text { row.first_bytes(cell_start(5)) }
+
 // The puppets in the picture, from a1 to e5.
 pub fn puppets(screen: [Text]) -> List<Puppet> {
   var found = List<Puppet>()
   for rank in 0..5 {
-    row = screen.find_where(line => line.starts_with("{rank + 1} |")) else panic("no such rank")
+    [heads, bodies, ..] = from_rank(screen, rank + 1) else panic("a rank has two rows")
     for file in 0..5 {
-      face = screen[row][4 + 9 * file..10 + 9 * file].trim()
-      gait = screen[row + 1][4 + 9 * file..10 + 9 * file].trim()
+      (face, gait) = (word_in(heads, file), word_in(bodies, file))
       if not face.is_empty() { found.push(Puppet { face, gait, file, rank }) }
     }
   }
@@ -74,7 +95,7 @@ pub fn spotlights(screen: [Text]) -> List<(Int, Text)> {
   status = screen.last_where(line => line.contains("Applause")) else panic("no status line")
   scene = scene_named(status) else panic("the status names no scene")
   next = if status.contains("sealed") { scene } else { scene + 1 }
-  screen[..18].filter_map(line => {
+  above_boxes(screen).filter_map(line => {
     (label, some(square)) = line.cut_text(": ") else return none
     implied = if label.lower_ascii().contains("next") { next } else { scene }
     (scene_named(label) else implied, Text(square))

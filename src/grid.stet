@@ -9,7 +9,9 @@ pub type Square = Int where 0 <= it < square_count
 pub fn file(square: Square) -> Int { square % width }
 pub fn rank(square: Square) -> Int { square / width }
 
-pub fn name(square: Square) -> Text { "{Char(u8('a' + file(square)))}{rank(square) + 1}" }
+pub fn file_letter(square: Square) -> Char { Char(u8('a' + file(square))) }
+
+pub fn name(square: Square) -> Text { "{file_letter(square)}{rank(square) + 1}" }
 
 // Reads a name such as "c3".
 pub fn parse(word: Str) -> Square? {

@@ -42,7 +42,7 @@ test "the stage behind the curtain has your new heads and the rival's old ones" 
   expect shown.has("1 | KING   | FOOL   | WOLF   | GRANNY | DEVIL  |")
   var expected = session.play()
   expected.raise_curtain([stage.Swap { a: 0, b: 2 }], [])
-  expect shown[1..20] == view.picture(expected)[..]
+  expect shown.starts_with([Text("")] + view.picture(expected))
 }
 
 test "each spotlight that a screen names is the one that's judged as that scene ends" {

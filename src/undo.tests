@@ -67,12 +67,13 @@ test "undo behind the curtain forgets your swaps, and the rival seals the same" 
       == stage_with_news("--seed 2", "", "Took back move 1: b1-b2.")
     lines = answers("--seed 2", "{earlier}undo\n", again)
     expect lines == answers("--seed 2", "", again)
-    expect lines.last_items(9)[..4] == [
+    news = lines.find("Scene 2") else panic("the curtain rose")
+    expect lines[news..].starts_with([
       "Scene 2",
       "     Your heads:    no change",
       "     Rival's heads: a5 wolf to granny, b5 fool to king, c3 king to wolf,",
       "         d5 granny to devil, e5 devil to fool",
-    ]
+    ])
   })
 }
 

@@ -7,6 +7,20 @@ import ./stage { Clash, Stage }
 const screen_width = 80
 const cell_width = 6  // This fits "granny" and "slides".
 
+// A column is a bar, and then a cell between the two edges that mark the spotlight.
+const column_width = "|**".size + cell_width
+const rank_label_width = "5 ".size
+
+// The reminders start beside the top rank, just below the top border.
+const first_reminder_row = 1
+
+const border: Text = across_columns(_ => "+".pad_end(column_width, '-')) + "+"
+
+// Each letter is under the middle of its column.
+const column_letters: Text = across_columns(
+  square => "{" ".repeat(column_width / 2)}{grid.file_letter(square)}".pad_end(column_width)
+).trim_end()
+
 pub fn in_case_of(side: Side, word: Str) -> Text {
   if side == :you { word.upper_ascii() } else { word }
 }
@@ -28,15 +42,19 @@ pub fn score(play: Play) -> Text {
 // The stage, with a reminder of the rules beside it, and both prop boxes.
 pub fn picture(play: Play) -> List<Text> {
   var lines = board(play)
-  for at, note in margin(play) { lines[at + 1] = "{lines[at + 1]}  {note}".trim_end() }
+  for at, reminder in reminders(play) {
+    edit row = lines[first_reminder_row + at]
+    row = "{row}  {reminder}".trim_end()
+  }
+
   lines + [prop_box("Rival's box", play.stage, :rival), prop_box("Your box", play.stage, :you)]
 }
 
 fn board(play: Play) -> List<Text> {
-  border = "  +{"{"-".repeat(cell_width + 2)}+".repeat(grid.width)}"
   var lines: List<Text> = [border]
   for rank in reverse 0..grid.width {
-    var upper = "{rank + 1} |", lower = "  |"
+    var upper = "{rank + 1}".pad_end(rank_label_width) + "|"
+    var lower = " ".repeat(rank_label_width) + "|"
     for file in 0..grid.width {
       square = rank * grid.width + file
       (head, body) = cell(play.stage, square)
@@ -49,7 +67,12 @@ fn board(play: Play) -> List<Text> {
   }
 
   // The letters go underneath, where a short terminal still shows them.
-  lines + ["      a        b        c        d        e"]
+  lines + [column_letters]
+}
+
+// A row with no rank label, and a piece for each square of the first rank.
+fn across_columns(piece: fn(Square) -> Text) -> Text {
+  " ".repeat(rank_label_width) + List.filled_by(grid.width, file => piece(file)).join("")
 }
 
 fn cell(stage: Stage, square: Square) -> (Text, Text) {
@@ -65,14 +88,14 @@ pub fn circle() -> List<Text> {
 }
 
 // The later scene goes by its number, since behind the curtain "next" means the one that's drawn.
-fn margin(play: Play) -> List<Text> {
-  var notes = circle() + ["", "YOURS are in capitals.", ""]
-  notes.push("* Spotlight: {grid.name(spotlight(play.scene))}")
+fn reminders(play: Play) -> List<Text> {
+  var lines = circle() + ["", "YOURS are in capitals.", ""]
+  lines.push("* Spotlight: {grid.name(spotlight(play.scene))}")
   if play.scene < scene_count {
-    notes.push("  In scene {play.scene + 1}: {grid.name(spotlight(play.scene + 1))}")
+    lines.push("  In scene {play.scene + 1}: {grid.name(spotlight(play.scene + 1))}")
   }
 
-  notes
+  lines
 }
 
 fn prop_box(title: Str, stage: Stage, side: Side) -> Text {

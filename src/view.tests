@@ -1,3 +1,4 @@
+import ./audience
 import ./helpers { crossroads, random_stage, wait_until }
 
 test "the picture has every head and body, the spotlight and the circle" {
@@ -29,11 +30,12 @@ test "each scene's picture marks its spotlight, and names it and the next one" {
   squares: List<Text> = ["c3", "c3", "c3", "b3", "b3", "d3", "d3"]
   var play = Play.new(Stage.opening(), :you)
   wait_until(edit play, 5 * scene - 3)
-  lines = picture(play)
+  [heads, bodies, border_below, next_heads, ..] =
+    audience.from_rank(picture(play), 3) else panic("rank 2 comes below")
   file = "abcde".find(squares[scene - 1][0]) else panic("it's a file")
-  expect lines[7].find('*') == 3 + 9 * file and lines[8].find('*') == 3 + 9 * file
-  expect lines[9].ends_with("* Spotlight: {squares[scene - 1]}")
-  expect lines[10].cut_text("In scene {scene + 1}: ").1.map(name => Text(name))
+  expect heads.find('*') == audience.cell_start(file) and bodies.find('*') == heads.find('*')
+  expect border_below.ends_with("* Spotlight: {squares[scene - 1]}")
+  expect next_heads.cut_text("In scene {scene + 1}: ").1.map(name => Text(name))
     == squares.get(scene)
 }
 
@@ -82,8 +84,8 @@ test "each box lists the heads and the bodies that its side has captured" {
   nouns: List<Text> = ["hopper", "walker", "slider", "walker", "hopper"]
   for seed in 0..100 {
     stage = random_stage(seed)
-    lines = picture(Play.new(stage, :you))
-    for (title, first, line) in [("Rival's box", 0, lines[17]), ("Your box", 5, lines[18])] {
+    [.., rivals, yours] = picture(Play.new(stage, :you)) else panic("the boxes come last")
+    for (title, first, line) in [("Rival's box", 0, rivals), ("Your box", 5, yours)] {
       bodies = List.filled_by(5, at => first + at).filter(body => stage.squares[body] is none)
       faces = bodies.map(body => stage.heads[body].face.name).join(", ")
       heads = if first == 5 { faces.upper_ascii() } else { faces }
@@ -97,15 +99,18 @@ test "any stage's picture shows ten heads and ten bodies, and each puppet on its
   for seed in 0..100 {
     stage = random_stage(seed)
     lines = picture(Play.new(stage, :you))
-    drawn =
-      (lines[..17].map(line => Text(line.first_bytes(48))) + lines[17..]).join("\n").lower_ascii()
+    rows = audience.above_boxes(lines)
+    boxes = lines[rows.size..]
+    drawn = (rows.map(row => audience.without_reminder(row)) + boxes).join("\n").lower_ascii()
     expect Face.all.all(face => drawn.count(face.name) == 2)
     expect ["walk", "hop", "slide"].map(word => drawn.count(word)) == [4, 4, 2]
+    shown = audience.puppets(lines)
     for body, place in stage.squares {
       square = place else continue
       face = stage.heads[body].face.name
-      cell = lines[1 + 3 * (4 - square / 5)][4 + 9 * (square % 5)..].first_bytes(6).trim()
-      expect cell == if body < 5 { face.upper_ascii() } else { Text(face) }
+      puppet =
+        shown.first_where(puppet => puppet.square() == grid.name(square)) else panic("it's drawn")
+      expect puppet.face == if body < 5 { face.upper_ascii() } else { Text(face) }
     }
   }
 }
