@@ -105,37 +105,34 @@ test "behind the curtain, a hint weighs your heads against the rival's" with sce
 test "the chances follow your swaps, and a reset" with scenarios {
   with_game(() => {
     options = "--seed 87 --second"
-    hint = answers(options, to_lost_fool, "hint\n")
-    expect hint == [
+    counts: List<Text> = [
       "The rival holds: king, wolf, granny, fool, fool, devil",
       "  KING beats 2 and loses to 3",
       "  WOLF beats 3 and loses to 2",
       "  GRANNY beats 3 and loses to 2",
       "  DEVIL beats 2 and loses to 3",
-      "Chance of a threat as the curtain rises: you 66%, rival 50%.",
-      swaps_prompt,
     ]
+    expect answers(options, to_lost_fool + each("", "swap c3 wolf\nreset\n"), "hint\n")
+      == counts + ["Chance of a threat as the curtain rises: you 66%, rival 50%.", swaps_prompt]
     expect answers(options, "{to_lost_fool}swap c3 wolf\n", "hint\n")
-      == hint[..5] + ["Chance of a threat as the curtain rises: you 56%, rival 33%.", swaps_prompt]
-    expect answers(options, "{to_lost_fool}swap c3 wolf\nreset\n", "hint\n") == hint
+      == counts + ["Chance of a threat as the curtain rises: you 56%, rival 33%.", swaps_prompt]
   })
 }
 
 test "a hint counts the heads in both boxes, and gives your twins one line" with scenarios {
   with_game(() => {
     (options, earlier) = ("--level easy --seed 79 --second", "b1 b2\nready\nd1 c1\ne1 d3\n")
-    hint = answers(options, earlier, "hint\n")
-    expect hint == [
+    counts: List<Text> = [
       "The rival holds: king, king, wolf, granny, devil",
       "  WOLF beats 1 and loses to 3",
       "  GRANNY beats 1 and loses to 3",
       "  FOOL beats 3 and loses to 2",
       "  DEVIL beats 3 and loses to 1",
-      "Chance of a threat as the curtain rises: you 85%, rival 55%.",
-      swaps_prompt,
     ]
+    expect answers(options, earlier, "hint\n")
+      == counts + ["Chance of a threat as the curtain rises: you 85%, rival 55%.", swaps_prompt]
     expect answers(options, "{earlier}swap d3 fool\n", "hint\n")
-      == hint[..5] + ["Chance of a threat as the curtain rises: you 90%, rival 70%.", swaps_prompt]
+      == counts + ["Chance of a threat as the curtain rises: you 90%, rival 70%.", swaps_prompt]
   })
 }
 

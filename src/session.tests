@@ -1,5 +1,14 @@
+// Helpers that play a session, and then tests of how it takes any line. Each part of the session
+// has its own tests, which share these helpers.
 import ./audience
 import ./props
+
+const to_first_curtain: List<Text> = ["wait"]
+
+const no_move = "There's no move to take back."
+
+const swaps_were_seen =
+  "You've seen the rival's swaps since your last move, so it can't be taken back."
 
 fn session_after(lines: [Text], seed: Int = 1) -> Session {
   var session = Session.new(:easy, :you, seed)
@@ -120,13 +129,6 @@ pub fn try_heads_on(edit session: Session, edit rng: Rng) {
     _ = session.respond("swap {squares[rng.below(squares.size)]} {heads[rng.below(heads.size)]}")
   }
 }
-
-const to_first_curtain: List<Text> = ["wait"]
-
-const no_move = "There's no move to take back."
-
-const swaps_were_seen =
-  "You've seen the rival's swaps since your last move, so it can't be taken back."
 
 test "a line that's refused gets a reason and changes nothing" {
   (before, line, reason) = each(

@@ -15,11 +15,7 @@ const rank_label_width = "5 ".size
 const first_reminder_row = 1
 
 const border: Text = across_columns(_ => "+".pad_end(column_width, '-')) + "+"
-
-// Each letter is under the middle of its column.
-const column_letters: Text = across_columns(
-  square => "{" ".repeat(column_width / 2)}{grid.file_letter(square)}".pad_end(column_width)
-).trim_end()
+const column_letters: Text = across_columns(centered_letter).trim_end()
 
 pub fn in_case_of(side: Side, word: Str) -> Text {
   if side == :you { word.upper_ascii() } else { word }
@@ -73,6 +69,11 @@ fn board(play: Play) -> List<Text> {
 // A row with no rank label, and a piece for each square of the first rank.
 fn across_columns(piece: fn(Square) -> Text) -> Text {
   " ".repeat(rank_label_width) + List.filled_by(grid.width, file => piece(file)).join("")
+}
+
+fn centered_letter(square: Square) -> Text {
+  indent = " ".repeat(column_width / 2)
+  "{indent}{grid.file_letter(square)}".pad_end(column_width)
 }
 
 fn cell(stage: Stage, square: Square) -> (Text, Text) {
