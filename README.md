@@ -1,18 +1,86 @@
 # Heads Will Swap
 
-A capture game for the terminal. You work five puppets on a stage of 5 by 5 squares, against a
-computer that searches ahead. A puppet's body sets how it moves, its head sets whom it can defeat,
-and between scenes both sides secretly swap their heads around.
+Heads Will Swap is a capture game for the terminal. You work five puppets on a stage of 5 by 5
+squares, against a computer rival that searches ahead. A puppet's body sets how it moves, its head
+sets whom it can defeat, and between scenes both sides secretly swap their heads around.
+
+It's for fans of abstract strategy games who also enjoy outguessing an opponent. A play takes at
+most 16 moves a side.
+
+## A first play
+Build the game, and start it with a seed, so that the rival plays as it does here.
 
     stet build
-    tmp/main
-    tmp/main --level hard --second --seed 7
+    tmp/main --level normal --seed 2
 
-The levels are `easy`, `normal` and `hard`. `--second` lets the rival open. `--notes` follows the
-final record with the prompter's notes on your moves.
+It prints the stage. Your puppets are in capitals, with each head above the way that its body moves.
 
-You can repeat a play from its record. With the same options, `--seed` and moves, and the same faces
-on your puppets in each scene, you get the same record and notes, whichever swaps put the faces there.
+```text
+HEADS WILL SWAP. Type rules to learn the game, or help for the commands.
+
+  +--------+--------+--------+--------+--------+
+5 | wolf   | fool   | king   | granny | devil  |  king   beats wolf, granny
+  | hops   | walks  | slides | walks  | hops   |  wolf   beats granny, fool
+  +--------+--------+--------+--------+--------+  granny beats fool, devil
+4 |        |        |        |        |        |  fool   beats king, devil
+  |        |        |        |        |        |  devil  beats king, wolf
+  +--------+--------+--------+--------+--------+
+3 |        |        |*      *|        |        |  YOURS are in capitals.
+  |        |        |*      *|        |        |
+  +--------+--------+--------+--------+--------+  * Spotlight: c3
+2 |        |        |        |        |        |    In scene 2: c3
+  |        |        |        |        |        |
+  +--------+--------+--------+--------+--------+
+1 | WOLF   | FOOL   | KING   | GRANNY | DEVIL  |
+  | HOPS   | WALKS  | SLIDES | WALKS  | HOPS   |
+  +--------+--------+--------+--------+--------+
+      a        b        c        d        e
+Rival's box: empty
+Your box: empty
+
+Scene 1 of 7, move 1 of 2. Applause: you 0, rival 0.
+You threaten: nothing
+Rival threatens: nothing
+Your move? (FROM TO, wait, moves, help)
+```
+
+Type `c1 c3` to slide your king into the spotlight. The rival answers, and that ends the short first
+scene. The stage is drawn again, with this below it:
+
+```text
+  1. You:   KING slides c1-c3
+  2. Rival: fool walks b5-b4
+     Curtain. You hold the spotlight on c3.
+
+The rival has sealed its swaps. You lead scene 2. Applause: you 1, rival 0.
+In your reach: KING c3 > king c5
+In the rival's reach: fool b4 > KING c3, king c5 > KING c3
+Your swaps? (swap SQUARE SQUARE, swap SQUARE HEAD, reset, ready)
+```
+
+Type `swap a1 c3` to exchange the heads of those two puppets.
+
+```text
+Your heads: KING a1, FOOL b1, WOLF c3, GRANNY d1, DEVIL e1
+Your swaps? (swap SQUARE SQUARE, swap SQUARE HEAD, reset, ready)
+```
+
+Type `ready` to raise the curtain. Below the new stage, you see what both sides did:
+
+```text
+Scene 2
+     Your heads:    a1 WOLF to KING, c3 KING to WOLF
+     Rival's heads: a5 wolf to granny, b4 fool to devil, c5 king to wolf,
+         d5 granny to fool, e5 devil to king
+
+Scene 2 of 7, move 1 of 5. Applause: you 1, rival 0.
+You threaten: nothing
+Rival threatens: devil b4 > WOLF c3
+Your move? (FROM TO, wait, moves, help)
+```
+
+The puppet on b4 now wears the devil, which beats your wolf, so you had better move away. Play on,
+or type `quit`.
 
 ## The rules
 - **Bodies.** A walker steps to any of its eight neighbors, a hopper leaps like a knight, and a
@@ -29,11 +97,15 @@ on your puppets in each scene, you get the same record and notes, whichever swap
   Three captures win at once. Otherwise the side with more applause wins, and a tie is a draw.
 
 ## Playing
-The program prints the stage and both sides' threats before each of your moves, and the whole record
-at the end. Your puppets are in capitals, and the column letters are under the stage.
+| Option | What it does |
+|-|-|
+| `--level easy`, `normal` or `hard` | It sets how hard the rival tries. The default is `normal`. |
+| `--second` | It lets the rival open. |
+| `--seed N` | It makes the rival's choices repeatable. Without it, each play gets a new seed. |
+| `--notes` | It follows the final record with the prompter's notes on your moves. |
 
-The game is best in a terminal of at least 80 by 34. In a shorter one, news can push the top of the
-stage out of sight, and `stage` shows the stage again without the news.
+The program prints the stage and both sides' threats before each of your moves, and the whole record
+at the end.
 
 | When | Type | To |
 |-|-|-|
@@ -48,6 +120,12 @@ stage out of sight, and `stage` shows the stage again without the news.
 
 `quit` or Ctrl-D prints the record and the seed. Ctrl-C ends the program at once, with no record.
 
+You can repeat a play from its record. With the same options, `--seed` and moves, and the same faces
+on your puppets in each scene, you get the same record and notes, whichever swaps put the faces there.
+
+The game is best in a terminal of at least 80 by 34. In a shorter one, news can push the top of the
+stage out of sight, and `stage` shows the stage again without the news.
+
 ## Taking back a move
 `undo` takes back your latest move, which may be a wait, and all that has happened since. That
 includes the rival's answer and, if the curtain has fallen, your swaps behind it. It's your turn
@@ -61,7 +139,7 @@ past a curtain that has risen,** because you'd then choose your swaps knowing th
 take back the rival's opening move either, or reopen a play that's over.
 
 ## The prompter
-Asking it changes nothing, and it never sees the rival's sealed swaps.
+The prompter is your adviser. Asking it changes nothing, and it never sees the rival's sealed swaps.
 
 **`hint` in a scene** lists your moves by their outlooks, best first.
 
@@ -89,80 +167,37 @@ not you asked for a hint.
       4. d2-d3 (-4). Best (-2): b1-b2, b1-c2
 
 ## What's proved
-The proofs are about the game and how it obeys each command. **What goes in and comes out is only
-tested:** reading the options, reading your line as a command, wording the reply and printing it, and
-stopping when the play is over. Any other gap is named with its rule.
-- **Heads and bodies.** Every head is on exactly one body, every body is on one square or in one
-  box, and no two puppets share a square. A captured puppet goes into its captor's box, with its
-  head.
-- **Movement.** A walker, a hopper and a slider reach exactly the squares that the rules give,
-  whatever heads they wear, and nobody slides through a puppet.
-- **Captures.** A move changes no head, and moves only a puppet of the side whose turn it is. It can
-  capture only an enemy on the square where it lands, and only if the head that it's wearing beats
-  the one that the enemy is wearing.
-- **Threats.** The threats that are found are exactly the captures that the rules allow. Each screen
-  is drawn from the play as it stands, and you get a new one after a move, `ready` or `undo`. Behind
-  the curtain, it's drawn with your new heads and the rival's old ones.
-- **Your turn.** You can always wait. A move is accepted exactly when your puppet reaches the square,
-  and the square is empty or has an enemy that it beats. The move that's made is the one that you
-  asked for, and the rival makes one move whenever it's its turn. A line that isn't a command, or a
-  command that's refused, changes nothing.
-- **The curtain.** Heads change only as it rises, and only `ready` raises it. No puppet moves, each
-  side ends up with heads that it already held, and yours are where you put them. A curtain that has
-  risen never falls again.
-- **Your swaps.** At every curtain, you may swap any two of your puppets by naming their squares. You
-  may also name a square and then a face, if that face is in your box, or your only head with it is
-  on another puppet. A swap exchanges just the two heads that you named, at least one of which is on
-  stage, and `reset` takes back all your swaps. That other ways of naming a swap are accepted when
-  they should be is only tested.
-- **The rival's swaps** are sealed as the curtain falls. Nothing that you do behind it changes them,
-  unless you undo your last move. Nor does listing two different faces in your box the other way
-  round. That a whole play can be repeated from its record is only tested.
-- **Secrecy.** Behind the curtain, the screen, the record and the reply to every line but `ready` are
-  the same whatever the rival has sealed. That includes hints, notes, `undo` and refusals. The seed
-  would give the swaps away, and that it's new for each play and hidden until the end is only
-  tested. The proof doesn't cover how long the rival thinks, or how easily its swaps can be guessed.
-- **The rival's moves** are legal, and it never passes up a move that wins at once. It looks ahead as
-  many moves as its level allows, but never past the curtain, and makes a move that scores best
-  against your best replies. A harder level allows more moves. That the scores are sensible, apart
-  from a win at once, is only tested. So is how well it chooses its swaps, at any level.
-- **Outlooks.** After a move, you can be sure of its outlook and of nothing better. The prompter ranks
-  every legal move by its outlook, best first. If you make a move and then always pick from the top
-  of the ranking, the scene ends at least as well as that move's outlook, whatever the rival does.
-  That `hint` lists this ranking, with each move once and in order, is only tested.
-- **Notes.** Each move of yours is kept until you take it back, and earns a note exactly when it
-  wasn't at the top of the ranking. That `notes` lists those moves, with the right outlooks and
-  better moves, is only tested.
-- **Undo** is accepted exactly when you have a move left to take back in this scene or, behind the
-  curtain, in the scene that has just ended. The play, the record, the moves that are kept for the
-  notes and the rival's luck are then as they were just before your latest move. No other command
-  takes back a move.
-- **Asking changes nothing.** `hint` and `notes` leave the play, the record and the rival's luck as
-  they were. That `--notes` only adds to the end of the output is only tested.
-- **Applause and winning.** Turns alternate, and the scenes are as long as the rules say. A capture
-  earns 2 applause, standing in the spotlight as a scene ends earns 1, and nothing else earns any.
-  Three captures win at once. Otherwise the play is over after the seventh scene, when more applause
-  wins and a tie is a draw.
-- **No crash or hang.** Setting up a play and working out the reply to a line always finish, and
-  never crash unless memory or stack runs out. That leaves out reading and printing, the first
-  screen, and the notes that `--notes` adds.
+`stet prove` proves these of every play. They're about how the game obeys a command once it has been
+read, and not about the words that it prints.
+- **Puppets.** Every head and body exists exactly once, and no two puppets share a square.
+- **Moves.** A move is accepted exactly when the rules allow it, and the threats that are found are
+  exactly the possible captures. You can always wait, and a refused line changes nothing.
+- **Swaps.** Heads change only as the curtain rises, and each side keeps to those that it holds. You
+  may swap any two of your puppets by their squares, and you get the heads that you chose.
+- **Secrecy.** The rival seals its swaps before you make yours, and no reply depends on them until
+  you type `ready`.
+- **Winning.** Turns, scenes, applause and the ending follow the rules above.
+- **The rival** makes only legal moves, and never passes up one that wins at once.
+- **The prompter** works out exactly the best result that you can be sure of after each move. Asking
+  it changes nothing.
+- **Undo** puts everything back as it was before your latest move, but never past a risen curtain.
+- **No crash or hang.** Working out a reply always finishes, unless memory or stack runs out.
 
-## What's only tested or checked
-- All that's printed is tested: the picture, the boxes, the status line, the record, the refusals
-  and the breaking of long lines. In random plays, a model that only reads the screen works out the
-  threats from the picture, and they have to be the ones that are listed. It also acts out the
-  record, which has to give the stage, and checks each spotlight that's named against the record.
-- In random plays, the column letters have to be in sight in 24 rows, and the whole stage in 34.
-- Every pair of names in a swap is tried on random stages, and has to be accepted or refused as the
-  rules say.
-- The counts and chances in a hint behind the curtain are tested. On random stages, the chances are
-  compared with a model that deals the heads out one by one.
-- Random plays with `undo` have to print the same as a play that's put back to a saved copy instead.
-- Random plays are made twice, with different swaps that give your puppets the same faces, and have
-  to end with the same record. The notes are compared for some of them.
-- Hints and notes are timed against their two seconds, on the slowest stage that a search found.
-- The opening position, the options and the exit codes are tested.
-- Normal has to beat easy in self-play, and hard has to find a win that the others miss.
-  `stet run slow/levels.stet` checks that hard beats normal, which takes about three minutes, so the
-  gate leaves it out. The scores that the rival weighs its swaps by are compared with plain minimax.
-- Every move and swap is also checked against the rules as the program runs.
+## What's only tested
+`stet test --scripts` tries these on fixed cases or on random plays.
+- The options and your lines are read correctly, the opening position and the exit codes are right,
+  and the program stops when the play is over.
+- What's printed is right and fits the terminal. That includes the stage, the threats, the record,
+  the refusals, the hints and the notes.
+- Every other way of naming a swap is accepted when it should be.
+- The counts and chances in a hint behind the curtain are right, and the prompter answers within two
+  seconds.
+- A play can be repeated from its record, and the seed is new each time and hidden until the end.
+- The rival chooses sensible moves and swaps, and normal beats easy. It takes a few minutes to
+  check that hard beats normal, so run that by itself with `stet run slow/levels.stet`.
+
+## Finding your way in the code
+Start at src/session.stet, which passes each command to the file for its subject. The rules of the
+game are in src/stage.stet and src/play.stet, and the rival thinks in src/search.stet and
+src/casting.stet. A file's tests are beside it, in a .tests file of the same name. NOTES.md lists
+the rules that a change has to keep.

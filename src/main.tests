@@ -61,6 +61,24 @@ test "it shows the stage and the threats, and the record when the input ends" wi
   })
 }
 
+const readme: Str = embed "../README.md"
+
+test "README.md's first play runs as it's shown" with scenarios {
+  with_game(() => {
+    (options, lines) = ("--level normal --seed 2", ["c1 c3", "swap a1 c3", "ready"])
+    expect readme.contains("tmp/main {options}\n")
+    blocks = readme.split_text("```text\n").map(rest => Text(rest.cut_text("```").0))
+    [_, opening, ..] = blocks else panic("it shows the opening")
+    expect printout(options, "").conversation == opening
+    var input = ""
+    for at, line in lines {
+      input.add("{line}\n")
+      expect readme.contains("Type `{line}`")
+      expect printout(options, input).conversation.ends_with(blocks.last_items(lines.size)[at])
+    }
+  })
+}
+
 test "a player who does nothing loses, and the same seed gives the same play" with scenarios {
   with_game(() => {
     result = run_command("--level easy --second --seed 3", input: idle_player())
