@@ -174,14 +174,15 @@ read, and not about the words that it prints.
   exactly the possible captures. You can always wait, and a refused line changes nothing.
 - **Swaps.** Heads change only as the curtain rises, and each side keeps to those that it holds. You
   may swap any two of your puppets by their squares, and you get the heads that you chose.
-- **Secrecy.** The rival seals its swaps before you make yours, and no reply depends on them until
-  you type `ready`.
+- **Secrecy.** The rival seals its swaps before you make yours, and no reply behind the curtain
+  depends on them.
 - **Winning.** Turns, scenes, applause and the ending follow the rules above.
 - **The rival** makes only legal moves, and never passes up one that wins at once.
 - **The prompter** works out exactly the best result that you can be sure of after each move. Asking
   it changes nothing.
 - **Undo** puts everything back as it was before your latest move, but never past a risen curtain.
-- **No crash or hang.** Working out a reply always finishes, unless memory or stack runs out.
+- **No crash or hang.** Working out a reply always finishes, and never crashes unless memory or stack
+  runs out.
 
 ## What's only tested
 `stet test --scripts` tries these on fixed cases or on random plays.
