@@ -291,6 +291,7 @@ pub fn Stage.held_by(self, side: Side) -> List<Body> {
   }
 
   var bodies = List<Body>()
+  bodies.reserve(body_count)
   for body in 0..body_count {
     invariant every other in 0..body_count {
       bodies.count_of(other) == if other < body and @holder(other) == side { 1 } else { 0 }

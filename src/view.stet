@@ -9,7 +9,7 @@ const cell_width = 6  // This fits "granny" and "slides".
 
 // A column is a bar, and then a cell between the two edges that mark the spotlight.
 const column_width = "|**".size + cell_width
-const rank_label_width = "5 ".size
+const no_rank = "  "  // This is as wide as a rank's number and the space after it.
 
 // The reminders start beside the top rank, just below the top border.
 const first_reminder_row = 1
@@ -49,8 +49,7 @@ pub fn picture(play: Play) -> List<Text> {
 fn board(play: Play) -> List<Text> {
   var lines: List<Text> = [border]
   for rank in reverse 0..grid.width {
-    var upper = "{rank + 1}".pad_end(rank_label_width) + "|"
-    var lower = " ".repeat(rank_label_width) + "|"
+    var upper = "{rank + 1} |", lower = "{no_rank}|"
     for file in 0..grid.width {
       square = rank * grid.width + file
       (head, body) = cell(play.stage, square)
@@ -66,9 +65,9 @@ fn board(play: Play) -> List<Text> {
   lines + [column_letters]
 }
 
-// A row with no rank label, and a piece for each square of the first rank.
+// A row with no rank's number, and a piece for each square of the first rank.
 fn across_columns(piece: fn(Square) -> Text) -> Text {
-  " ".repeat(rank_label_width) + List.filled_by(grid.width, file => piece(file)).join("")
+  "{no_rank}{List.filled_by(grid.width, file => piece(file)).join("")}"
 }
 
 fn centered_letter(square: Square) -> Text {
